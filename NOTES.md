@@ -1,0 +1,20 @@
+# Notes
+
+## Open questions about the spec
+- **What does it mean to survive the countdown?** Here the player has to hold a majority when it
+  ends. Losing the majority partway isn't fatal if it's won back in time. The vote can also be
+  called without one, since the spec speaks of a majority that's "within reach".
+- **Whose side is a councilor on who starts in a tie?** They have no previous side, so here they're
+  undecided until the tie breaks. Their seat still counts toward the total.
+- **One amendment, or several?** The spec says both "rival amendments" and "an amendment". Here each
+  meeting has one, and the player faces a new rival at each meeting.
+
+## Rules that must always hold
+1. Every councilor backs whichever of my proposal and the amendment is nearer. In a tie, they stay
+   on the side that they were on.
+2. I win exactly when more than half of all the seats back me at the count.
+3. The amendment never moves faster than I can, and neither of us leaves the map.
+4. My opponent knows nothing that I can't see on the map.
+5. Once the vote is called, the count comes after the whole countdown, no sooner and no later, and
+   nothing changes after it.
+6. The minutes name everyone who deserted me, with the time, and nobody who didn't.
