@@ -1,10 +1,17 @@
 // The councilors: where each one stands, whom they back, and what makes a majority.
 import random
 import ./sheds { Shed }
+import ./ticks { Tick }
 
 pub type Side = proposal | amendment | undecided
 
 pub data Councilor { ideal: Shed, side: Side = :undecided }
+
+// A position in the list of councilors.
+pub type Seat = Size
+
+// A change of sides.
+pub data Crossing { tick: Tick, seat: Seat, from: Side, to: Side }
 
 // The spec's rule for taking sides, written apart from the code that it checks.
 pub spec fn backs_the_nearer(
@@ -37,6 +44,52 @@ pub fn Councilor.side_given(self, proposal: Shed, amendment: Shed) -> Side {
 
   lead = @ideal.distance_squared(amendment) - @ideal.distance_squared(proposal)
   if lead > 0 { :proposal } else if lead < 0 { :amendment } else { @side }
+}
+
+// The crossings name everyone whose side differs, once each, and nobody else.
+pub spec fn is_true_record(
+  crossings: [Crossing],
+  before: [Councilor],
+  after: [Councilor],
+  now: Int,
+) -> Bool {
+  before.size == after.size
+    and every seat in 0..after.size {
+      before[seat].side == after[seat].side or any crossing in crossings { crossing.seat == seat }
+    }
+    and every crossing in crossings {
+      crossing.tick == now
+        and crossing.seat < after.size
+        and crossing.from == before[crossing.seat].side
+        and crossing.to == after[crossing.seat].side
+        and crossing.from != crossing.to
+    }
+    and every i in 1..crossings.size { crossings[i - 1].seat < crossings[i].seat }
+}
+
+// Has every councilor choose a side again, and returns those who changed.
+pub fn canvass(
+  edit councilors: [Councilor],
+  proposal: Shed,
+  amendment: Shed,
+  now: Tick,
+) -> List<Crossing> {
+  claim every seat, councilor in councilors {
+    councilor.ideal == (old councilors)[seat].ideal
+      and backs_the_nearer(councilor, (old councilors)[seat].side, proposal, amendment)
+  }
+
+  claim is_true_record(result, old councilors, councilors, now)
+
+  var crossings = List<Crossing>()
+  for seat in 0..councilors.size {
+    from = councilors[seat].side
+    to = councilors[seat].side_given(proposal, amendment)
+    if to != from { crossings.push(Crossing { tick: now, seat, from, to }) }
+    councilors[seat].side = to
+  }
+
+  crossings
 }
 
 pub fn votes_for(councilors: [Councilor], side: Side) -> Int {

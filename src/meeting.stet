@@ -1,0 +1,110 @@
+// One meeting, from the opening of the debate to the count.
+import ./council { Councilor, Crossing }
+import ./motion { Motion }
+import ./sheds { Direction, Shed }
+import ./ticks { Tick }
+
+pub const debate_ticks = 60 * ticks.per_second
+pub const countdown_ticks = 5 * ticks.per_second
+
+// The chair calls the vote if the debate runs out of time.
+pub type Caller = player | chair
+pub data Call { tick: Tick, caller: Caller }
+
+pub type Verdict = carried | lost
+
+pub type Meeting {
+  pub readonly now: Tick = 0,
+  pub readonly councilors: List<Councilor>,
+  pub readonly proposal: Motion,
+  pub readonly amendment: Motion,
+  pub readonly crossings: List<Crossing>,
+  pub readonly call: Call? = none,
+  pub readonly verdict: Verdict? = none,
+}
+  // Nobody is ever shown or counted on the side of the farther motion.
+  claim every councilor in @councilors {
+    council.backs_the_nearer(councilor, councilor.side, @proposal.shed, @amendment.shed)
+  }
+
+  // The vote is called within a minute, and counted exactly five seconds later.
+  claim if @call is some(call) {
+    call.tick <= 1200
+      and call.tick <= @now <= call.tick + 100
+      and (@verdict is not none) == (@now == call.tick + 100)
+  } else {
+    @now < 1200 and @verdict is none
+  }
+
+  // The proposal is carried exactly when more than half of all the seats back it.
+  claim if @verdict is some(verdict) {
+    (verdict is :carried)
+      == (2 * @councilors.count(councilor => councilor.side is :proposal) > @councilors.size)
+  }
+
+pub fn Meeting.new(take councilors: List<Councilor>, proposal: Shed, amendment: Shed) -> Meeting {
+  claim council.is_true_record(result.crossings, old councilors, result.councilors, 0)
+
+  crossings = council.canvass(edit councilors, proposal, amendment, 0)
+  Meeting { councilors, proposal: Motion(proposal), amendment: Motion(amendment), crossings }
+}
+
+// Starts the countdown. Calling again doesn't restart it.
+pub fn Meeting.call_vote(edit self) {
+  claim @call == (old @call else Call { tick: @now, caller: :player })
+  claim identical(self, Meeting { ..old self, call: @call })
+
+  if @call is none { @call = Call { tick: @now, caller: :player } }
+}
+
+// The time until the count or, if the vote hasn't been called, until the chair calls it.
+pub fn Meeting.ticks_left(self) -> Int {
+  deadline = if @call is some(call) { call.tick + countdown_ticks } else { debate_ticks }
+  deadline - @now
+}
+
+// Plays one tick, in which the player asks for this step.
+pub fn Meeting.tick(edit self, step: Direction?) {
+  claim if old @verdict is none { @now == old @now + 1 } else { identical(self, old self) }
+  claim if old @call is not none or @now < 1200 { @call == old @call }
+
+  claim if old @verdict is none {
+    motion.obeys_speed_limit(old @proposal, @proposal)
+      and motion.obeys_speed_limit(old @amendment, @amendment)
+  }
+
+  claim @councilors.size == old @councilors.size
+  claim every seat, councilor in @councilors {
+    council.backs_the_nearer(
+      councilor,
+      (old @councilors)[seat].side,
+      @proposal.shed,
+      @amendment.shed,
+    )
+  }
+
+  // The record keeps what it had, and gains exactly this tick's changes of side.
+  claim old @crossings.size <= @crossings.size
+    and @crossings[..old @crossings.size] == old @crossings
+  claim council.is_true_record(
+    @crossings[old @crossings.size..],
+    old @councilors,
+    @councilors,
+    @now,
+  )
+
+  if @verdict is not none { return }
+
+  @now += 1
+  @amendment.tick(none)
+  @proposal.tick(step)
+  @crossings.append(council.canvass(edit @councilors, @proposal.shed, @amendment.shed, @now))
+
+  if @call is some(call) {
+    if @now == call.tick + countdown_ticks {
+      @verdict = if council.has_majority(@councilors) { :carried } else { :lost }
+    }
+  } else if @now == debate_ticks {
+    @call = Call { tick: @now, caller: :chair }
+  }
+}

@@ -1,0 +1,72 @@
+fn sized(size: sheds.SizeStep) -> Shed { Shed { size, cost: 8 } }
+
+// Everyone stands on one row. The councilor at 10 is midway between the two motions.
+fn hung_meeting() -> Meeting {
+  councilors = [sized(2), sized(10), sized(20)].map(ideal => Councilor { ideal })
+  Meeting(councilors, sized(6), sized(14))
+}
+
+fn Meeting.wait(edit self, duration: Int) {
+  for _ in 0..duration { @tick(none) }
+}
+
+fn Meeting.walk(edit self, direction: Direction, steps: Int) {
+  for _ in 0..steps * motion.ticks_per_step { @tick(direction) }
+}
+
+test "councilors take sides as the meeting opens, unless they're tied" {
+  sides = hung_meeting().councilors.map(councilor => councilor.side)
+  expect sides == [:proposal, :undecided, :amendment]
+}
+
+test "a supporter stays through a tie, and deserts one step later" {
+  var meeting = hung_meeting()
+  meeting.walk(:bigger, 1)
+  meeting.walk(:smaller, 1)
+  expect meeting.councilors[1].side == :proposal
+
+  meeting.walk(:smaller, 1)
+  expect meeting.crossings[2..] == [
+    Crossing { tick: 1, seat: 1, from: :undecided, to: :proposal },
+    Crossing { tick: 9, seat: 1, from: :proposal, to: :amendment },
+  ]
+}
+
+test "the count comes five seconds after the first call" {
+  var meeting = hung_meeting()
+  meeting.walk(:bigger, 1)
+  meeting.call_vote()
+  meeting.wait(99)
+  meeting.call_vote()
+  expect meeting.verdict is none and meeting.ticks_left() == 1
+
+  meeting.wait(1)
+  expect meeting.verdict == :carried
+}
+
+test "a majority can be won on the last tick" {
+  var meeting = hung_meeting()
+  meeting.call_vote()
+  meeting.wait(99)
+  meeting.tick(:bigger)
+  expect meeting.verdict == :carried
+}
+
+test "a majority can be lost on the last tick" {
+  var meeting = hung_meeting()
+  meeting.walk(:bigger, 1)
+  meeting.walk(:smaller, 1)
+  meeting.call_vote()
+  meeting.wait(99)
+  meeting.tick(:smaller)
+  expect meeting.verdict == :lost
+}
+
+test "the chair calls the vote after a minute, and nothing moves after the count" {
+  var meeting = hung_meeting()
+  meeting.wait(1300)
+  expect meeting.call == Call { tick: 1200, caller: :chair } and meeting.verdict == :lost
+
+  meeting.walk(:bigger, 3)
+  expect meeting.now == 1300 and meeting.proposal.shed == sized(6) and meeting.verdict == :lost
+}
