@@ -1,6 +1,7 @@
 // One meeting, from the opening of the debate to the count.
 import ./council { Councilor, Crossing }
 import ./motion { Motion }
+import ./rival { Rival, Tactics }
 import ./sheds { Direction, Shed }
 import ./ticks { Tick }
 
@@ -18,6 +19,7 @@ pub type Meeting {
   pub readonly councilors: List<Councilor>,
   pub readonly proposal: Motion,
   pub readonly amendment: Motion,
+  pub readonly rival: Rival,
   pub readonly crossings: List<Crossing>,
   pub readonly call: Call? = none,
   pub readonly verdict: Verdict? = none,
@@ -42,11 +44,22 @@ pub type Meeting {
       == (2 * @councilors.count(councilor => councilor.side is :proposal) > @councilors.size)
   }
 
-pub fn Meeting.new(take councilors: List<Councilor>, proposal: Shed, amendment: Shed) -> Meeting {
+pub fn Meeting.new(
+  take councilors: List<Councilor>,
+  proposal: Shed,
+  amendment: Shed,
+  tactics: Tactics,
+) -> Meeting {
   claim council.is_true_record(result.crossings, old councilors, result.councilors, 0)
 
   crossings = council.canvass(edit councilors, proposal, amendment, 0)
-  Meeting { councilors, proposal: Motion(proposal), amendment: Motion(amendment), crossings }
+  Meeting {
+    councilors,
+    proposal: Motion(proposal),
+    amendment: Motion(amendment),
+    rival: Rival(tactics, amendment),
+    crossings,
+  }
 }
 
 // Starts the countdown. Calling again doesn't restart it.
@@ -96,7 +109,9 @@ pub fn Meeting.tick(edit self, step: Direction?) {
   if @verdict is not none { return }
 
   @now += 1
-  @amendment.tick(none)
+
+  // The rival goes first, so that it can't answer a step that isn't on the map yet.
+  @amendment.tick(@rival.choose_step(@councilors, @proposal.shed, @amendment.shed))
   @proposal.tick(step)
   @crossings.append(council.canvass(edit @councilors, @proposal.shed, @amendment.shed, @now))
 
@@ -107,4 +122,22 @@ pub fn Meeting.tick(edit self, step: Direction?) {
   } else if @now == debate_ticks {
     @call = Call { tick: @now, caller: :chair }
   }
+}
+
+// Two meetings that look alike get the same move from the rival, whatever the player is pressing.
+pub fn rival_sees_only_the_map(
+  take one: Meeting,
+  take other: Meeting,
+  one_step: Direction?,
+  other_step: Direction?,
+) -> Bool {
+  require one.verdict == other.verdict and one.councilors == other.councilors
+  require one.proposal.shed == other.proposal.shed
+  require one.amendment == other.amendment and one.rival == other.rival
+
+  claim result
+
+  one.tick(one_step)
+  other.tick(other_step)
+  one.amendment == other.amendment and one.rival == other.rival
 }

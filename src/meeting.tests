@@ -1,9 +1,11 @@
+const asleep = Tactics { standoff: 1, redraft_ticks: 10_000 }
+
 fn sized(size: sheds.SizeStep) -> Shed { Shed { size, cost: 8 } }
 
 // Everyone stands on one row. The councilor at 10 is midway between the two motions.
-fn hung_meeting() -> Meeting {
+fn hung_meeting(tactics: Tactics = asleep) -> Meeting {
   councilors = [sized(2), sized(10), sized(20)].map(ideal => Councilor { ideal })
-  Meeting(councilors, sized(6), sized(14))
+  Meeting(councilors, sized(6), sized(14), tactics)
 }
 
 fn Meeting.wait(edit self, duration: Int) {
@@ -69,4 +71,17 @@ test "the chair calls the vote after a minute, and nothing moves after the count
 
   meeting.walk(:bigger, 3)
   expect meeting.now == 1300 and meeting.proposal.shed == sized(6) and meeting.verdict == :lost
+}
+
+test "a rival walks over at the speed limit, and peels everyone away from an idle player" {
+  var meeting = hung_meeting(Tactics { standoff: 1, redraft_ticks: 40 })
+  meeting.walk(:cheaper, 8)
+  meeting.wait(8)
+  expect meeting.amendment.shed == sized(14)
+
+  meeting.wait(9)
+  expect meeting.amendment.shed == sized(11)
+
+  meeting.wait(40)
+  expect council.votes_for(meeting.councilors, :amendment) == 3
 }

@@ -1,0 +1,52 @@
+// The opponent. It aims at the shed that would peel away the most supporters, walks the amendment
+// there, stops to redraft, and then aims again.
+//
+// It's given only what the map shows, and never the player's keys or the meeting's random numbers.
+import ./council { Councilor }
+import ./sheds { Direction, Shed }
+
+// How many squares from the proposal a rival aims, at the least. A closer amendment splits the
+// council more finely, and leaves less time to dodge.
+pub type Standoff = Int where 1 <= it <= 8
+
+pub data Tactics { standoff: Standoff, redraft_ticks: Size }
+
+pub type Rival {
+  pub readonly tactics: Tactics,
+  pub readonly aim: Shed,
+  pub readonly redraft_ticks_left: Size,
+}
+
+pub fn Rival.new(tactics: Tactics, amendment: Shed) -> Rival {
+  Rival { tactics, aim: amendment, redraft_ticks_left: tactics.redraft_ticks }
+}
+
+// Thinks for one tick, and returns the step that it wants the amendment to take.
+pub fn Rival.choose_step(
+  edit self,
+  councilors: [Councilor],
+  proposal: Shed,
+  amendment: Shed,
+) -> Direction? uses nothing {
+  if amendment == @aim {
+    if @redraft_ticks_left > 0 {
+      @redraft_ticks_left -= 1
+    } else {
+      @aim = best_aim(councilors, proposal, amendment, @tactics.standoff)
+      @redraft_ticks_left = @tactics.redraft_ticks
+    }
+  }
+
+  amendment.direction_to(@aim)
+}
+
+// Of the sheds that leave the proposal the fewest votes, returns the one with the shortest walk.
+fn best_aim(councilors: [Councilor], proposal: Shed, amendment: Shed, standoff: Standoff) -> Shed {
+  aims = sheds.all.filter(aim => aim.distance_squared(proposal) >= standoff * standoff)
+  best = aims.min_by(aim => (votes_left(councilors, proposal, aim), amendment.steps_to(aim)))
+  best else panic("the map is wider than any standoff")
+}
+
+fn votes_left(councilors: [Councilor], proposal: Shed, aim: Shed) -> Int {
+  councilors.count(councilor => councilor.side_given(proposal, aim) is :proposal)
+}
