@@ -10,6 +10,12 @@ pub data Councilor { ideal: Shed, side: Side = :undecided }
 // A position in the list of councilors.
 pub type Seat = Size
 
+// By seat. The map shows only initials, so no two are alike.
+pub const names: List<Text> = [
+  "Abbott", "Birch", "Cobb", "Desai", "Ellis", "Finch", "Gale", "Hobbs", "Iqbal", "Joyce", "Kemp",
+  "Lowe", "Moss", "Nash", "Okoro",
+]
+
 // A change of sides.
 pub data Crossing { tick: Tick, seat: Seat, from: Side, to: Side }
 

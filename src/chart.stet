@@ -1,0 +1,88 @@
+// Draws the map. Each square is two columns wide, so that what looks nearer is nearer.
+import extra/tui { Frame }
+import ./council { Councilor, Seat, Side }
+import ./meeting { Meeting }
+import ./palette
+import ./sheds { Shed }
+
+// The cost axis and its labels take the columns before this one.
+const map_left = 7
+
+pub const columns = map_left + 2 * sheds.size_count
+pub const rows = sheds.cost_count + 2
+
+pub fn draw(edit frame: Frame, meeting: Meeting) {
+  draw_axes(edit frame)
+  draw_ground(edit frame, meeting)
+
+  aim = meeting.rival.aim
+  frame.put(column_of(aim), row_of(aim), "><", palette.aim)
+
+  // A motion fills its square. On a shared square, the councilor keeps the left half.
+  (proposal, amendment) = (meeting.proposal.shed, meeting.amendment.shed)
+  frame.put(column_of(amendment), row_of(amendment), "##", palette.amendment)
+  if proposal == amendment {
+    frame.put(column_of(proposal) + 1, row_of(proposal), "@", palette.proposal)
+  } else {
+    frame.put(column_of(proposal), row_of(proposal), "@@", palette.proposal)
+  }
+
+  for seat, councilor in meeting.councilors {
+    Councilor { ideal, side } = councilor
+    right_half = if ideal == proposal or ideal == amendment { "" } else { mark(side) }
+    frame.put(
+      column_of(ideal),
+      row_of(ideal),
+      initial(seat, side) + right_half,
+      palette.badge(side),
+    )
+  }
+}
+
+// A supporter's initial is a capital.
+pub fn initial(seat: Seat, side: Side) -> Text {
+  letter = council.names[seat].first_bytes(1)
+  if side is :proposal { letter } else { letter.lower_ascii() }
+}
+
+table mark(side: Side) -> Str {
+  :proposal  => "+"
+  :amendment => "-"
+  :undecided => "?"
+}
+
+table texture(side: Side) -> Str {
+  :proposal  => "· "
+  :amendment => "  "
+  :undecided => "= "
+}
+
+fn column_of(shed: Shed) -> Int { map_left + 2 * shed.size }
+
+fn row_of(shed: Shed) -> Int { sheds.cost_count - 1 - shed.cost }
+
+// Shades each square by the side that a newcomer would take there.
+fn draw_ground(edit frame: Frame, meeting: Meeting) {
+  for shed in sheds.all {
+    side = Councilor { ideal: shed }.side_given(meeting.proposal.shed, meeting.amendment.shed)
+    frame.put(column_of(shed), row_of(shed), texture(side), palette.ground(side))
+  }
+}
+
+fn draw_axes(edit frame: Frame) {
+  for cost in 0..sheds.cost_count {
+    shed = Shed { size: 0, cost }
+    label = if cost % 4 == 0 { "£{shed.pounds().with_commas()}┤" } else { "│" }
+    frame.put(map_left - label.char_count(), row_of(shed), label, palette.muted)
+  }
+
+  axis_row = sheds.cost_count
+  frame.put(map_left - 1, axis_row, "└" + "──".repeat(sheds.size_count), palette.muted)
+  for size in 4..sheds.size_count by 5 {
+    shed = Shed { size, cost: 0 }
+    frame.put(column_of(shed), axis_row, "┬", palette.muted)
+    frame.put(column_of(shed), axis_row + 1, "{shed.bicycles()}", palette.muted)
+  }
+
+  frame.put(map_left - 2, axis_row + 1, "bicycles", palette.muted)
+}
