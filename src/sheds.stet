@@ -15,6 +15,8 @@ pub table Direction | size_change: Int | cost_change: Int {
   dearer            | 0                | 1
 }
 
+pub fn Direction.changes_size(self) -> Bool { @size_change != 0 }
+
 pub const all: List<Shed> = List.filled_by(size_count * cost_count, square => {
   Shed { size: square % size_count, cost: square / size_count }
 })
