@@ -25,7 +25,7 @@ pub fn App.new(seed: Int) -> App {
 fn open_meeting(edit rng: random.Rng) -> Meeting {
   councilors = council.convene(7, edit rng)
   tactics = Tactics { standoff: 5, redraft_ticks: 40 }
-  Meeting(councilors, Shed { size: 23, cost: 15 }, Shed { size: 12, cost: 8 }, tactics)
+  Meeting(councilors, Shed { size: 23, cost: 15 }, Shed { size: 12, cost: 8 }, tactics, rng.next())
 }
 
 // Keeps only the latest step along each axis, so that a held key doesn't build up a backlog.

@@ -6,6 +6,7 @@ import ./council { Councilor, Side }
 import ./meeting { Meeting, countdown_ticks }
 import ./palette
 import ./sheds { Shed }
+import ./speech { Speech }
 import ./ticks
 
 const countdown_columns = 40
@@ -20,6 +21,7 @@ pub fn show(meeting: Meeting) {
   })
 
   ui.spacer()
+  speech_line(meeting.speech)
   status_line(meeting)
 }
 
@@ -55,6 +57,13 @@ fn tally(councilors: [Councilor]) {
   }
 
   ui.styled_text(benches)
+}
+
+fn speech_line(speech: Speech) {
+  ui.styled_text([
+    Run { text: " Cllr {council.names[speech.speaker]}: ", style: palette.heading },
+    Run { text: "“{speech.words}”" },
+  ])
 }
 
 // The line takes the color of whichever side would win now, to be seen from the corner of an eye.

@@ -3,7 +3,7 @@ import extra/tui { Frame }
 import ./council { Councilor, Seat, Side }
 import ./meeting { Meeting }
 import ./palette
-import ./sheds { Shed }
+import ./sheds { Direction, Shed }
 
 // The cost axis and its labels take the columns before this one.
 const map_left = 7
@@ -27,16 +27,18 @@ pub fn draw(edit frame: Frame, meeting: Meeting) {
     frame.put(column_of(proposal), row_of(proposal), "@@", palette.proposal)
   }
 
-  for seat, councilor in meeting.councilors {
-    Councilor { ideal, side } = councilor
-    right_half = if ideal == proposal or ideal == amendment { "" } else { mark(side) }
-    frame.put(
-      column_of(ideal),
-      row_of(ideal),
-      initial(seat, side) + right_half,
-      palette.badge(side),
-    )
+  for seat in 0..meeting.councilors.size { draw_councilor(edit frame, meeting, seat) }
+}
+
+fn draw_councilor(edit frame: Frame, meeting: Meeting, seat: Seat) {
+  Councilor { ideal, side } = meeting.councilors[seat]
+  var badge = initial(seat, side)
+  if ideal != meeting.proposal.shed and ideal != meeting.amendment.shed {
+    pull = meeting.speech.pull(meeting.councilors, seat)
+    badge.add(if pull is some(direction) { arrow(direction) } else { mark(side) })
   }
+
+  frame.put(column_of(ideal), row_of(ideal), badge, palette.badge(side))
 }
 
 // A supporter's initial is a capital.
@@ -49,6 +51,13 @@ table mark(side: Side) -> Str {
   :proposal  => "+"
   :amendment => "-"
   :undecided => "?"
+}
+
+table arrow(direction: Direction) -> Str {
+  :smaller => "←"
+  :bigger  => "→"
+  :cheaper => "↓"
+  :dearer  => "↑"
 }
 
 table texture(side: Side) -> Str {

@@ -115,7 +115,7 @@ pub fn has_majority(councilors: [Councilor]) -> Bool {
   votes_for(councilors, :proposal) >= votes_needed(councilors.size)
 }
 
-fn is_vacant(councilors: [Councilor], shed: Shed) -> Bool {
+pub fn is_vacant(councilors: [Councilor], shed: Shed) -> Bool {
   councilors.all(councilor => councilor.ideal != shed)
 }
 

@@ -1,8 +1,10 @@
 // One meeting, from the opening of the debate to the count.
+import random
 import ./council { Councilor, Crossing }
 import ./motion { Motion }
 import ./rival { Rival, Tactics }
 import ./sheds { Direction, Shed }
+import ./speech { Speech }
 import ./ticks { Tick }
 
 pub const debate_ticks = 60 * ticks.per_second
@@ -20,9 +22,11 @@ pub type Meeting {
   pub readonly proposal: Motion,
   pub readonly amendment: Motion,
   pub readonly rival: Rival,
+  pub readonly speech: Speech,
   pub readonly crossings: List<Crossing>,
   pub readonly call: Call? = none,
   pub readonly verdict: Verdict? = none,
+  rng: random.Rng,
 }
   // Nobody is ever shown or counted on the side of the farther motion.
   claim every councilor in @councilors {
@@ -49,16 +53,23 @@ pub fn Meeting.new(
   proposal: Shed,
   amendment: Shed,
   tactics: Tactics,
+  seed: u64,
 ) -> Meeting {
+  require not councilors.is_empty()
+
   claim council.is_true_record(result.crossings, old councilors, result.councilors, 0)
 
+  var rng = random.new(seed)
+  speech = Speech(0, councilors.size, edit rng)
   crossings = council.canvass(edit councilors, proposal, amendment, 0)
   Meeting {
     councilors,
     proposal: Motion(proposal),
     amendment: Motion(amendment),
     rival: Rival(tactics, amendment),
+    speech,
     crossings,
+    rng,
   }
 }
 
@@ -113,6 +124,9 @@ pub fn Meeting.tick(edit self, step: Direction?) {
   // The rival goes first, so that it can't answer a step that isn't on the map yet.
   @amendment.tick(@rival.choose_step(@councilors, @proposal.shed, @amendment.shed))
   @proposal.tick(step)
+
+  @speech.sway(edit @councilors, @now)
+  if @speech.is_over(@now) { @speech = Speech(@now, @councilors.size, edit @rng) }
   @crossings.append(council.canvass(edit @councilors, @proposal.shed, @amendment.shed, @now))
 
   if @call is some(call) {

@@ -1,3 +1,6 @@
+// With this seed, the first speech sways only the last councilor, toward a bigger shed.
+const seed = 42
+
 const asleep = Tactics { standoff: 1, redraft_ticks: 10_000 }
 
 fn sized(size: sheds.SizeStep) -> Shed { Shed { size, cost: 8 } }
@@ -5,7 +8,7 @@ fn sized(size: sheds.SizeStep) -> Shed { Shed { size, cost: 8 } }
 // Everyone stands on one row. The councilor at 10 is midway between the two motions.
 fn hung_meeting(tactics: Tactics = asleep) -> Meeting {
   councilors = [sized(2), sized(10), sized(20)].map(ideal => Councilor { ideal })
-  Meeting(councilors, sized(6), sized(14), tactics)
+  Meeting(councilors, sized(6), sized(14), tactics, seed)
 }
 
 fn Meeting.wait(edit self, duration: Int) {
@@ -84,4 +87,12 @@ test "a rival walks over at the speed limit, and peels everyone away from an idl
 
   meeting.wait(40)
   expect council.votes_for(meeting.councilors, :amendment) == 3
+}
+
+test "a councilor who drifts over the line changes sides, and then the next speaker rises" {
+  councilors = [sized(0), sized(1), sized(9)].map(ideal => Councilor { ideal })
+  var meeting = Meeting(councilors, sized(6), sized(14), asleep, seed)
+  meeting.wait(110)
+  expect meeting.crossings[3..] == [Crossing { tick: 90, seat: 2, from: :proposal, to: :amendment }]
+  expect meeting.speech.began == 110
 }
