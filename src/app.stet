@@ -5,7 +5,7 @@ import ./meeting { Meeting }
 import ./rival { Tactics }
 import ./sheds { Direction, Shed }
 
-pub type Screen = paused | playing | verdict
+pub type Screen = paused | playing | verdict | minutes
 
 pub type App {
   pub readonly screen: Screen = :paused,
@@ -51,7 +51,8 @@ pub fn App.proceed(edit self) {
   @queued_steps.clear()
   match @screen {
     :paused | :playing => @screen = :playing
-    :verdict => {
+    :verdict => @screen = :minutes
+    :minutes => {
       @meeting = open_meeting(edit @rng)
       @screen = :paused
     }

@@ -4,6 +4,7 @@ import extra/tui { Run, Style }
 import ./chart
 import ./council { Councilor, Side }
 import ./meeting { Meeting, countdown_ticks }
+import ./minute_book
 import ./palette
 import ./sheds { Shed }
 import ./speech { Speech }
@@ -17,6 +18,7 @@ pub fn show(meeting: Meeting) {
     ui.column(width: :fill, gap: 1, () => {
       ui.column(() => motions(meeting))
       ui.column(() => tally(meeting.councilors))
+      ui.column(() => minute_book.show_latest(meeting))
     })
   })
 
@@ -67,7 +69,7 @@ fn speech_line(speech: Speech) {
 }
 
 // The line takes the color of whichever side would win now, to be seen from the corner of an eye.
-fn status_line(meeting: Meeting) {
+pub fn status_line(meeting: Meeting) {
   is_ahead = council.has_majority(meeting.councilors)
   style = palette.badge(if is_ahead { :proposal } else { :amendment })
   ui.row(padding: (1, 0), style: style, () => ui.label(status(meeting), style: style))

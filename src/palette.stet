@@ -6,6 +6,7 @@ import ./council { Side }
 pub const plain = Style {}
 pub const muted = Style { dim: true }
 pub const heading = Style { bold: true }
+pub const desertion = Style { color: :numbered(202), bold: true }
 
 // The part of the map that's nearer to a side's motion.
 pub table ground(side: Side) -> Style {

@@ -3,6 +3,7 @@ import extra/term_ui as ui
 import extra/tui { Key }
 import ./app { App }
 import ./chamber
+import ./minute_book
 import ./palette
 import ./sheds { Direction }
 import ./ticks
@@ -40,7 +41,14 @@ fn page(edit app: App) {
   if app.screen is :playing { play(edit app) } else if ui.is_pressed(:enter) { app.proceed() }
 
   ui.label(" THE BICYCLE SHED VOTE", style: palette.heading)
-  chamber.show(app.meeting)
+  match app.screen {
+    :paused | :playing | :verdict => chamber.show(app.meeting)
+    :minutes => {
+      minute_book.show_all(app.meeting)
+      chamber.status_line(app.meeting)
+    }
+  }
+
   ui.label(" {key_help(app)} · q quit", style: palette.muted)
 }
 
@@ -61,6 +69,7 @@ fn key_help(app: App) -> Str {
     :paused => "PAUSED · Enter play"
     :playing if app.meeting.call is none => "Arrows steer · Space call the vote · p pause"
     :playing => "Arrows steer · p pause"
-    :verdict => "Enter meet again"
+    :verdict => "Enter read the minutes"
+    :minutes => "Up and Down scroll · Enter go on"
   }
 }

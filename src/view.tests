@@ -94,3 +94,21 @@ test "a terminal of any size can be drawn on, and quit" (columns: u8, rows: u8) 
   game.press("q")
   expect game.session.has_quit()
 }
+
+test "the minutes follow the verdict, and scroll back to the opening" {
+  var game = in_debate()
+  while game.app.screen is :playing {
+    lap = [Direction.smaller, :cheaper, :bigger, :dearer]
+    game.app.steer(lap[game.app.meeting.now / 50 % 4])
+    game.app.tick()
+  }
+
+  expect game.screen().contains("1:05.0 Motion")
+  game.press("\r")
+  screen = game.screen()
+  expect screen.contains("Roll call") and screen.contains("deserted")
+  expect screen.contains("1:05.0 Motion") and not screen.contains("0:00.0")
+
+  game.press("\x1b[A".repeat(game.app.meeting.crossings.size))
+  expect game.screen().contains("0:00.0 Abbott")
+}
