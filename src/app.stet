@@ -1,14 +1,14 @@
-// The game around a meeting: which screen is up, and the steps that the player has asked for.
+// The game around a meeting: how far the shed has got, which screen is up, and the keys that wait.
 import random
-import ./council
+import ./agenda { StageNumber }
 import ./meeting { Meeting }
-import ./rival { Tactics }
-import ./sheds { Direction, Shed }
+import ./sheds { Direction }
 
-pub type Screen = paused | playing | verdict | minutes
+pub type Screen = briefing | playing | paused | verdict | minutes
 
 pub type App {
-  pub readonly screen: Screen = :paused,
+  pub readonly screen: Screen = :briefing,
+  pub readonly stage: StageNumber = 0,
   pub readonly meeting: Meeting,
   // Keys can arrive faster than the speed limit, so they wait here.
   queued_steps: List<Direction> = [],
@@ -17,16 +17,11 @@ pub type App {
 
 pub fn App.new(seed: Int) -> App {
   var rng = random.new(seed)
-  meeting = open_meeting(edit rng)
+  meeting = agenda.stages[0].open_meeting(edit rng)
   App { meeting, rng }
 }
 
-// The proposal starts out as nearly the grandest shed, and the amendment holds the middle ground.
-fn open_meeting(edit rng: random.Rng) -> Meeting {
-  councilors = council.convene(7, edit rng)
-  tactics = Tactics { standoff: 5, redraft_ticks: 40 }
-  Meeting(councilors, Shed { size: 23, cost: 15 }, Shed { size: 12, cost: 8 }, tactics, rng.next())
-}
+pub fn App.is_carried(self) -> Bool { @meeting.verdict == :carried }
 
 // Keeps only the latest step along each axis, so that a held key doesn't build up a backlog.
 pub fn App.steer(edit self, direction: Direction) {
@@ -50,11 +45,16 @@ pub fn App.pause(edit self) {
 pub fn App.proceed(edit self) {
   @queued_steps.clear()
   match @screen {
-    :paused | :playing => @screen = :playing
+    :briefing | :playing | :paused => @screen = :playing
     :verdict => @screen = :minutes
     :minutes => {
-      @meeting = open_meeting(edit @rng)
-      @screen = :paused
+      @brief(if @is_carried() { (@stage + 1) % agenda.stages.size } else { @stage })
     }
   }
+}
+
+fn App.brief(edit self, stage: StageNumber) {
+  @stage = stage
+  @meeting = agenda.stages[stage].open_meeting(edit @rng)
+  @screen = :briefing
 }

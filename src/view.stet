@@ -1,7 +1,9 @@
 // Which screen is shown, and what each key does.
 import extra/term_ui as ui
 import extra/tui { Key }
+import ./agenda
 import ./app { App }
+import ./briefing
 import ./chamber
 import ./minute_book
 import ./palette
@@ -40,8 +42,9 @@ pub fn show(edit app: App) {
 fn page(edit app: App) {
   if app.screen is :playing { play(edit app) } else if ui.is_pressed(:enter) { app.proceed() }
 
-  ui.label(" THE BICYCLE SHED VOTE", style: palette.heading)
+  title(agenda.stages[app.stage])
   match app.screen {
+    :briefing => briefing.show(app.stage)
     :paused | :playing | :verdict => chamber.show(app.meeting)
     :minutes => {
       minute_book.show_all(app.meeting)
@@ -50,6 +53,14 @@ fn page(edit app: App) {
   }
 
   ui.label(" {key_help(app)} · q quit", style: palette.muted)
+}
+
+fn title(stage: agenda.Stage) {
+  ui.row(padding: (1, 0), () => {
+    ui.label("THE BICYCLE SHED VOTE", style: palette.heading)
+    ui.spacer()
+    ui.label("{stage.body}, against {stage.rival}")
+  })
 }
 
 fn play(edit app: App) {
@@ -66,10 +77,12 @@ fn play(edit app: App) {
 
 fn key_help(app: App) -> Str {
   match app.screen {
-    :paused => "PAUSED · Enter play"
+    :briefing => "Enter open the meeting"
+    :paused => "PAUSED · Enter resume"
     :playing if app.meeting.call is none => "Arrows steer · Space call the vote · p pause"
     :playing => "Arrows steer · p pause"
     :verdict => "Enter read the minutes"
-    :minutes => "Up and Down scroll · Enter go on"
+    :minutes if app.is_carried() => "Up and Down scroll · Enter go on"
+    :minutes => "Up and Down scroll · Enter try again"
   }
 }

@@ -32,6 +32,14 @@ fn in_debate() -> Game {
   game
 }
 
+test "the game opens with a briefing, and the meeting waits for Enter" {
+  var game = Game()
+  game.wait(1s)
+  screen = game.screen()
+  expect screen.contains("Opposing you is Mr Dimmock") and screen.contains("until then.")
+  expect game.app.meeting.now == 0
+}
+
 test "arrows, WASD and hjkl all steer" {
   [smaller, cheaper, bigger, dearer] =
     each([left, down, "\x1b[C", "\x1b[A"], ["a", "s", "d", "w"], ["h", "j", "l", "k"])

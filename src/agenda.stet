@@ -1,0 +1,57 @@
+// The bodies that have to approve the shed, in order. Each has a sharper rival than the last.
+import random
+import ./council
+import ./meeting { Meeting }
+import ./rival { Tactics }
+import ./sheds { Shed }
+
+pub data Stage { body: Text, seats: Size, rival: Text, reputation: Text, tactics: Tactics }
+
+pub const stages: List<Stage> = [
+  Stage {
+    body: "Shed Working Party",
+    seats: 5,
+    rival: "Mr Dimmock",
+    reputation: "who has mislaid his glasses",
+    tactics: Tactics { standoff: 6, redraft_ticks: 70 },
+  },
+  Stage {
+    body: "Amenities Subcommittee",
+    seats: 7,
+    rival: "Miss Pargeter",
+    reputation: "who has just one small suggestion",
+    tactics: Tactics { standoff: 5, redraft_ticks: 50 },
+  },
+  Stage {
+    body: "Planning Committee",
+    seats: 9,
+    rival: "Major Thwaite",
+    reputation: "who favors a flanking attack",
+    tactics: Tactics { standoff: 4, redraft_ticks: 36 },
+  },
+  Stage {
+    body: "Finance Committee",
+    seats: 12,
+    rival: "Dr Quibell",
+    reputation: "who knows that six-all is a defeat",
+    tactics: Tactics { standoff: 4, redraft_ticks: 28 },
+  },
+  Stage {
+    body: "Full Council",
+    seats: 15,
+    rival: "Dame Hilda",
+    reputation: "who wrote the standing orders",
+    tactics: Tactics { standoff: 2, redraft_ticks: 18 },
+  },
+]
+
+pub type StageNumber = Int where 0 <= it < stages.size
+
+// The proposal starts out as nearly the grandest shed, and the amendment holds the middle ground.
+const opening_proposal = Shed { size: 23, cost: 15 }
+const opening_amendment = Shed { size: 12, cost: 8 }
+
+pub fn Stage.open_meeting(self, edit rng: random.Rng) -> Meeting {
+  councilors = council.convene(@seats, edit rng)
+  Meeting(councilors, opening_proposal, opening_amendment, @tactics, rng.next())
+}

@@ -1,0 +1,43 @@
+// The screen before a meeting: the agenda so far, the next rival, and how to play.
+import extra/term_ui as ui
+import extra/tui { Run, Style }
+import ./agenda { StageNumber }
+import ./council
+import ./palette
+
+pub fn show(current: StageNumber) {
+  ui.column(height: :fill, gap: 1, padding: (4, 1), () => {
+    ui.column(() => progress(current))
+
+    stage = agenda.stages[current]
+    ui.label("Opposing you is {stage.rival}, {stage.reputation}.", style: palette.heading)
+    ui.column(() => legend())
+    ui.text(
+      "Councilors back whichever shed is nearer. Watch the ><, and go where most of them will be "
+        + "nearer to you. Space calls the vote, which is counted five seconds later. The amendment "
+        + "won't wait, so keep dodging until then."
+    )
+  })
+}
+
+fn progress(current: StageNumber) {
+  for number, stage in agenda.stages {
+    mark = if number < current { "✓" } else if number == current { ">" } else { " " }
+    target = "{council.votes_needed(stage.seats)} of {stage.seats} seats to win"
+    style = if number == current { palette.heading } else { palette.muted }
+    ui.label("{mark}  {number + 1}. {stage.body.pad_end(26)}{target}", style: style)
+  }
+}
+
+fn legend() {
+  explain("@@", palette.proposal, "Your proposal. Steer it with the arrows, WASD or hjkl.")
+  explain("##", palette.amendment, "The amendment, which is no faster than you are.")
+  explain("><", palette.aim, "Where the amendment is heading. It stops there to redraft.")
+  explain("A+", palette.badge(:proposal), "A supporter. The dotted ground is nearer to you.")
+  explain("b-", palette.badge(:amendment), "An opponent. In a tie, nobody changes sides.")
+  explain("C→", palette.badge(:proposal), "Swayed by the speech, and about to drift that way.")
+}
+
+fn explain(symbol: Str, style: Style, meaning: Str) {
+  ui.styled_text([Run { text: symbol, style }, Run { text: " {meaning}" }])
+}
