@@ -4,11 +4,12 @@ import ./agenda { StageNumber }
 import ./meeting { Meeting }
 import ./sheds { Direction }
 
-pub type Screen = briefing | playing | paused | verdict | minutes
+pub type Screen = briefing | playing | paused | verdict | minutes | finale
 
 pub type App {
   pub readonly screen: Screen = :briefing,
   pub readonly stage: StageNumber = 0,
+  pub readonly defeats: Size = 0,
   pub readonly meeting: Meeting,
   // Keys can arrive faster than the speed limit, so they wait here.
   queued_steps: List<Direction> = [],
@@ -47,8 +48,18 @@ pub fn App.proceed(edit self) {
   match @screen {
     :briefing | :playing | :paused => @screen = :playing
     :verdict => @screen = :minutes
-    :minutes => {
-      @brief(if @is_carried() { (@stage + 1) % agenda.stages.size } else { @stage })
+    :minutes if not @is_carried() => {
+      @defeats += 1
+      @brief(@stage)
+    }
+    :minutes => if StageNumber.of(@stage + 1) is some(next) {
+      @brief(next)
+    } else {
+      @screen = :finale
+    }
+    :finale => {
+      @defeats = 0
+      @brief(0)
     }
   }
 }

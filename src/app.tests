@@ -36,3 +36,15 @@ test "a seed decides the council" {
   expect App(5).meeting.councilors == App(5).meeting.councilors
   expect App(5).meeting.councilors != App(6).meeting.councilors
 }
+
+test "five wins build the shed, and then the game starts over" {
+  var app = App(1), wins = 0, defeats = 1
+  expect not app.attend(dodges: false)
+  while app.screen is not :finale {
+    if app.attend(dodges: true) { wins += 1 } else { defeats += 1 }
+  }
+
+  expect wins == 5 and app.defeats == defeats
+  app.proceed()
+  expect app.screen is :briefing and app.stage == 0 and app.defeats == 0
+}

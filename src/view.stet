@@ -5,6 +5,7 @@ import ./agenda
 import ./app { App }
 import ./briefing
 import ./chamber
+import ./finale
 import ./minute_book
 import ./palette
 import ./sheds { Direction }
@@ -50,6 +51,7 @@ fn page(edit app: App) {
       minute_book.show_all(app.meeting)
       chamber.status_line(app.meeting)
     }
+    :finale => finale.show(app.meeting.proposal.shed, app.defeats)
   }
 
   ui.label(" {key_help(app)} · q quit", style: palette.muted)
@@ -84,5 +86,6 @@ fn key_help(app: App) -> Str {
     :verdict => "Enter read the minutes"
     :minutes if app.is_carried() => "Up and Down scroll · Enter go on"
     :minutes => "Up and Down scroll · Enter try again"
+    :finale => "Enter play again"
   }
 }

@@ -120,3 +120,13 @@ test "the minutes follow the verdict, and scroll back to the opening" {
   game.press("\x1b[A".repeat(game.app.meeting.crossings.size))
   expect game.screen().contains("0:00.0 Abbott")
 }
+
+test "whatever keys are pressed, nothing on the page is cut short" (choices: List<u8>) {
+  var game = in_debate()
+  for choice in choices {
+    events = game.session.active_events()
+    game.session.send_event(events[choice % events.size])
+    game.wait(250ms)
+    expect not game.screen().contains("…")
+  }
+}
