@@ -18,3 +18,14 @@
 5. Once the vote is called, the count comes after the whole countdown, no sooner and no later, and
    nothing changes after it.
 6. The minutes name everyone who deserted me, with the time, and nobody who didn't.
+
+## Other rules
+- Nearness is straight-line distance in squares. A square is 2 bicycles wide and £500 tall.
+- The speed limit is five squares a second, with no diagonal steps. Keys that come faster wait their
+  turn, but only the latest one along each axis is kept.
+- The two motions can share a square, which is a tie for everyone.
+- A vote that has been called can't be withdrawn. Speeches and the rival carry on until the count.
+- A speech lands after four seconds, and moves half of its listeners by up to three squares. They
+  stop at the edge of the map, and never share a square with a colleague.
+- A defeat repeats the same committee with a new council, as often as it takes. Nothing is saved.
+- A meeting stands still while the terminal is too small to show it.

@@ -28,7 +28,7 @@ pub type Meeting {
   pub readonly verdict: Verdict? = none,
   rng: random.Rng,
 }
-  // Nobody is ever shown or counted on the side of the farther motion.
+  // Nobody is ever on the side of the farther motion.
   claim every councilor in @councilors {
     council.backs_the_nearer(councilor, councilor.side, @proposal.shed, @amendment.shed)
   }
