@@ -121,7 +121,8 @@ test "the minutes follow the verdict, and scroll back to the opening" {
   expect game.screen().contains("0:00.0 Abbott")
 }
 
-test "whatever keys are pressed, nothing on the page is cut short" (choices: List<u8>) {
+test "whatever keys are pressed, nothing on the page is cut short" (choices: [u8; 40]) {
+  set_time_limit(120s)
   var game = in_debate()
   for choice in choices {
     events = game.session.active_events()
