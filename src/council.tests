@@ -33,3 +33,8 @@ test "a new council is undecided, and everyone has a square of their own" (seed:
   expect votes_for(councilors, :undecided) == 15
   expect Set.of(councilors.map(councilor => councilor.ideal)).size == 15
 }
+
+test "each councilor has an initial of their own, and a name that fits the roll call" {
+  expect names.map(name => name.first_bytes(1)).join("") == "ABCDEFGHIJKLMNO"
+  expect names.all(name => name.size <= 6)
+}
