@@ -37,6 +37,13 @@ test "the minutes say who deserted and when, on either side of the call" {
   expect roll_call(played, 2) == "No  Cobb   never persuaded"
 }
 
+test "the minutes end with the motion being carried, if it was" {
+  var played = meeting_after([:bigger])
+  played.call_vote()
+  while played.verdict is none { played.tick(none) }
+  expect of(played).last() == Minute { tick: 110, text: "Motion carried" }
+}
+
 test "the roll call remembers a deserter who came back" {
   there_and_back: List<Direction> = [:smaller, :smaller, :bigger, :bigger]
   played = meeting_after([Direction.bigger] + there_and_back + there_and_back)

@@ -1,0 +1,28 @@
+// How tests play a busy meeting, and look at what's drawn.
+import random
+import extra/tui { Frame, Style }
+import ./agenda { Stage }
+import ./meeting { Meeting }
+import ./sheds { Shed }
+
+pub fn opened(stage: Stage, seed: Int) -> Meeting {
+  var rng = random.new(seed)
+  stage.open_meeting(edit rng)
+}
+
+const corners = [
+  Shed { size: 3, cost: 16 },
+  Shed { size: 3, cost: 0 },
+  Shed { size: 21, cost: 0 },
+  Shed { size: 21, cost: 16 },
+]
+
+// Plays one tick as a player who tours the map, and so wins and loses councilors again and again.
+pub fn wander(edit played: Meeting) {
+  played.tick(played.proposal.shed.direction_to(corners[played.now / 80 % corners.size]))
+}
+
+// The style of the first run of cells that has this text in it.
+pub fn style_of(frame: Frame, text: Str) -> Style? {
+  frame.runs().flat_map(row => row).first_where(run => run.text.contains(text))?.style
+}
