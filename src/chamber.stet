@@ -12,6 +12,10 @@ import ./ticks
 
 const countdown_columns = 40
 
+spec fn supporters(councilors: [Councilor]) -> Int {
+  councilors.count(councilor => councilor.side is :proposal)
+}
+
 pub fn show(meeting: Meeting) {
   ui.row(height: :fixed(chart.rows), gap: 1, () => {
     ui.canvas(width: :fixed(chart.columns), (edit frame) => chart.draw(edit frame, meeting))
@@ -43,11 +47,19 @@ fn motion_line(symbol: Str, style: Style, shed: Shed) {
   ui.styled_text([Run { text: symbol, style }, Run { text: description }])
 }
 
-fn tally(councilors: [Councilor]) {
+fn tally_heading(councilors: [Councilor]) -> Text {
+  spec majority = council.votes_needed(councilors.size)
+  claim result == "Ayes {supporters(councilors)} of {councilors.size}, need {majority}"
+
   ayes = council.votes_for(councilors, :proposal)
   needed = council.votes_needed(councilors.size)
-  ui.label("Ayes {ayes} of {councilors.size}, need {needed}", style: palette.heading)
+  "Ayes {ayes} of {councilors.size}, need {needed}"
+}
 
+fn tally(councilors: [Councilor]) {
+  ui.label(tally_heading(councilors), style: palette.heading)
+
+  needed = council.votes_needed(councilors.size)
   var benches = List<Run>()
   for side in [Side.proposal, :undecided, :amendment] {
     for seat, councilor in councilors {
@@ -68,14 +80,35 @@ fn speech_line(speech: Speech) {
   ])
 }
 
-// The line takes the color of whichever side would win now, to be seen from the corner of an eye.
 pub fn status_line(meeting: Meeting) {
-  is_ahead = council.has_majority(meeting.councilors)
-  style = palette.badge(if is_ahead { :proposal } else { :amendment })
+  style = status_style(meeting.councilors)
   ui.row(padding: (1, 0), style: style, () => ui.label(status(meeting), style: style))
 }
 
+// The line takes the color of whichever side would win now, to be seen from the corner of an eye.
+fn status_style(councilors: [Councilor]) -> Style {
+  spec would_win = 2 * supporters(councilors) > councilors.size
+  claim (result == palette.badge(:proposal)) == would_win
+  claim (result == palette.badge(:amendment)) == not would_win
+
+  palette.badge(if council.has_majority(councilors) { :proposal } else { :amendment })
+}
+
 fn status(meeting: Meeting) -> Text {
+  spec support = supporters(meeting.councilors)
+  spec would_win = 2 * support > meeting.councilors.size
+  spec missing = council.votes_needed(meeting.councilors.size) - support
+  spec outcome = if would_win { "CARRIED" } else { "LOST" }
+
+  // The player is told that they have a majority exactly when a count would bear it out.
+  claim if meeting.verdict is not none {
+    result == "{outcome}, with {support} of {meeting.councilors.size} seats."
+  } else if would_win {
+    result.starts_with("You have a majority.")
+  } else {
+    result.starts_with("You're {missing.with_noun("vote", "votes")} short.")
+  }
+
   seats = meeting.councilors.size
   ayes = council.votes_for(meeting.councilors, :proposal)
   if meeting.verdict is some(verdict) {

@@ -102,7 +102,12 @@ pub fn votes_for(councilors: [Councilor], side: Side) -> Int {
   councilors.count(councilor => councilor.side == side)
 }
 
-pub fn votes_needed(seats: Size) -> Int { seats / 2 + 1 }
+pub fn votes_needed(seats: Size) -> Int {
+  // That many are more than half of the seats, and one fewer aren't.
+  claim 2 * result > seats and 2 * (result - 1) <= seats
+
+  seats / 2 + 1
+}
 
 pub fn has_majority(councilors: [Councilor]) -> Bool {
   claim result == (2 * councilors.count(councilor => councilor.side is :proposal) > councilors.size)

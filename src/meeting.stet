@@ -83,6 +83,9 @@ pub fn Meeting.call_vote(edit self) {
 
 // The time until the count or, if the vote hasn't been called, until the chair calls it.
 pub fn Meeting.ticks_left(self) -> Int {
+  claim @now + result == if @call is some(call) { call.tick + 100 } else { 1200 }
+  claim result >= 0 and (result == 0) == (@verdict is not none)
+
   deadline = if @call is some(call) { call.tick + countdown_ticks } else { debate_ticks }
   deadline - @now
 }
