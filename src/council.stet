@@ -120,6 +120,13 @@ pub fn has_majority(councilors: [Councilor]) -> Bool {
   votes_for(councilors, :proposal) >= votes_needed(councilors.size)
 }
 
+// The map can show everyone, since no two councilors share a square.
+pub spec fn stand_apart(councilors: [Councilor]) -> Bool {
+  every seat in 0..councilors.size {
+    every other in 0..seat { councilors[other].ideal != councilors[seat].ideal }
+  }
+}
+
 pub fn is_vacant(councilors: [Councilor], shed: Shed) -> Bool {
   councilors.all(councilor => councilor.ideal != shed)
 }
@@ -136,6 +143,9 @@ const faction_radius = 4
 
 // Seats a new council, in which nobody has taken a side yet.
 pub fn convene(seats: Size, edit rng: random.Rng) -> List<Councilor> {
+  claim result.size == seats and stand_apart(result)
+  claim every councilor in result { councilor.side is :undecided }
+
   var factions = copy faction_layouts[rng.below(faction_layouts.size)]
   rng.shuffle(edit factions)
 

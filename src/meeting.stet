@@ -33,6 +33,11 @@ pub type Meeting {
     council.backs_the_nearer(councilor, councilor.side, @proposal.shed, @amendment.shed)
   }
 
+  claim council.stand_apart(@councilors)
+
+  // A new speaker rises every five and a half seconds, and sways half of the other councilors.
+  claim @speech.began == @now - @now % 110 and @speech.is_heard_by(@councilors.size)
+
   // The vote is called within a minute, and counted exactly five seconds later.
   claim if @call is some(call) {
     call.tick <= 1200
@@ -56,6 +61,7 @@ pub fn Meeting.new(
   seed: u64,
 ) -> Meeting {
   require not councilors.is_empty()
+  proved require council.stand_apart(councilors)
 
   claim council.is_true_record(result.crossings, old councilors, result.councilors, 0)
 
@@ -108,6 +114,14 @@ pub fn Meeting.tick(edit self, step: Direction?) {
       @proposal.shed,
       @amendment.shed,
     )
+  }
+
+  // Every speech runs its course, and nothing else moves a councilor.
+  claim @speech == old @speech or @speech.began == old @now + 1
+  claim if old @verdict is none {
+    every seat in 0..@councilors.size {
+      (old @speech).accounts_for(seat, old @councilors, @councilors, @now)
+    }
   }
 
   // The record keeps what it had, and gains exactly this tick's changes of side.

@@ -96,3 +96,23 @@ test "a councilor who drifts over the line changes sides, and then the next spea
   expect meeting.crossings[3..] == [Crossing { tick: 90, seat: 2, from: :proposal, to: :amendment }]
   expect meeting.speech.began == 110
 }
+
+test "every speech of a meeting moves those whom it swayed, even during the countdown" {
+  // With this seed, no drift is stopped by a colleague or an edge.
+  councilors = [sized(6), sized(12), sized(18)].map(ideal => Councilor { ideal })
+  var meeting = Meeting(councilors, sized(6), sized(14), asleep, seed)
+  for number in 0..11 {
+    expect meeting.speech.began == 110 * number
+    before = meeting.councilors
+    swayed = meeting.speech.swayed
+    meeting.wait(79)
+    if number == 10 { meeting.call_vote() }
+    expect meeting.councilors == before
+
+    meeting.wait(31)
+    for seat in 0..3 {
+      squares = before[seat].ideal.steps_to(meeting.councilors[seat].ideal)
+      expect squares == if swayed.has(seat) { 3 } else { 0 }
+    }
+  }
+}

@@ -39,6 +39,12 @@ pub fn Shed.steps_to(self, other: Shed) -> Int {
 // Returns none at the edge of the map.
 pub fn Shed.neighbor(self, direction: Direction) -> Shed? {
   claim if result is some(next) { @distance_squared(next) == 1 }
+  claim match direction {
+    :smaller => result?.size == SizeStep.of(@size - 1)
+    :bigger => result?.size == SizeStep.of(@size + 1)
+    :cheaper => result?.cost == CostStep.of(@cost - 1)
+    :dearer => result?.cost == CostStep.of(@cost + 1)
+  }
 
   Shed {
     size: try SizeStep.of(@size + direction.size_change),

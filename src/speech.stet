@@ -48,16 +48,34 @@ table lines_for(argument: Argument) -> [Str; 4] {
 
 pub data Speech { began: Tick, speaker: Seat, argument: Argument, words: Text, swayed: List<Seat> }
 
+// In a council of this size, the speech sways half of its listeners, once each.
+pub spec fn Speech.is_heard_by(self, seats: Int) -> Bool {
+  @speaker < seats and @swayed.size == (seats - 1) / 2 and every i in 0..@swayed.size {
+    @swayed[i] < seats and @swayed[i] != @speaker and every j in 0..i { @swayed[j] != @swayed[i] }
+  }
+}
+
 // Picks a speaker and an argument, which sways half of the other councilors.
 pub fn Speech.new(now: Tick, seats: Size, edit rng: random.Rng) -> Speech {
   require seats > 0
 
+  claim result.began == now and result.is_heard_by(seats)
+
   speaker = rng.below(seats)
   argument = arguments[rng.below(arguments.size)]
   lines = lines_for(argument)
-  listeners = List.filled_by(seats, seat => Seat(seat)).filter(seat => seat != speaker)
+  everyone = List.filled_by(seats, seat => Seat(seat))
+  listeners = everyone.filter(seat => seat != speaker)
+  proof all_but_one_listen(everyone, speaker)
   swayed = rng.sample(listeners, listeners.size / 2)
   Speech { began: now, speaker, argument, words: lines[rng.below(lines.size)], swayed }
+}
+
+proof fn all_but_one_listen(seats: [Seat], speaker: Int) {
+  require every i, seat in seats { seat == i }
+
+  claim seats.filter(seat => seat != speaker).size
+    == seats.size - if 0 <= speaker < seats.size { 1 } else { 0 }
 }
 
 pub fn Speech.is_over(self, now: Tick) -> Bool { now - @began >= speech_ticks }
@@ -71,13 +89,55 @@ pub fn Speech.pull(self, councilors: [Councilor], seat: Seat) -> Direction? {
   }
 }
 
+// What one tick of a speech does to a councilor. If it swayed them, they drift a square after 4,
+// 4.5 and 5 seconds, unless the edge or a colleague is in the way. Nobody moves otherwise.
+pub spec fn Speech.accounts_for(
+  self,
+  seat: Seat,
+  before: [Councilor],
+  after: [Councilor],
+  now: Int,
+) -> Bool {
+  (from, to) = (before[seat].ideal, after[seat].ideal)
+  is_landing = now == @began + 80 or now == @began + 90 or now == @began + 100
+  if not is_landing or not @swayed.has(seat) { return to == from }
+
+  way: Direction? = match @argument {
+    :urge(direction) => direction
+    :rally => from.direction_to(before[@speaker].ideal)
+  }
+
+  direction = way else return to == from
+  next = from.neighbor(direction) else return to == from
+  is_contested = any other in 0..before.size {
+    before[other].ideal == next or after[other].ideal == next
+  }
+
+  to == next or (to == from and is_contested)
+}
+
 // Moves those who were swayed, if this is one of the ticks on which the speech lands.
 pub fn Speech.sway(self, edit councilors: [Councilor], now: Tick) {
   // Only a canvass changes sides, so that every change is recorded.
   claim every seat, councilor in councilors { councilor.side == (old councilors)[seat].side }
 
+  claim if council.stand_apart(old councilors) { council.stand_apart(councilors) }
+  claim if @is_heard_by(councilors.size) {
+    every seat in 0..councilors.size { @accounts_for(seat, old councilors, councilors, now) }
+  }
+
   if not drift_ticks.has(now - @began) { return }
-  for seat in @swayed {
+  for done, seat in @swayed {
+    invariant every other in 0..councilors.size {
+      if not @swayed[..done].has(other) { councilors[other] == (old councilors)[other] }
+    }
+
+    invariant if @is_heard_by(councilors.size) {
+      every other in 0..councilors.size {
+        if @swayed[..done].has(other) { @accounts_for(other, old councilors, councilors, now) }
+      }
+    }
+
     direction = @pull(councilors, seat) else continue
     next = councilors[seat].ideal.neighbor(direction) else continue
     if council.is_vacant(councilors, next) { councilors[seat].ideal = next }

@@ -33,3 +33,12 @@ test "a speech sways half of its listeners, and never the speaker" (seed: Int) {
   speech = Speech(0, 9, edit rng)
   expect Set.of(speech.swayed).size == 4 and not speech.swayed.has(speech.speaker)
 }
+
+test "anyone may speak or be swayed, and every argument is made, in words that suit it" {
+  var rng = random.new(1)
+  speeches = List.filled_by(200, _ => Speech(0, 15, edit rng))
+  expect Set.of(speeches.map(speech => speech.speaker)).size == 15
+  expect Set.of(speeches.flat_map(speech => speech.swayed)).size == 15
+  expect Set.of(speeches.map(speech => speech.argument)).size == 5
+  expect speeches.all(speech => lines_for(speech.argument).has(speech.words))
+}
