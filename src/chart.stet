@@ -70,6 +70,19 @@ fn column_of(shed: Shed) -> Int { map_left + 2 * shed.size }
 
 fn row_of(shed: Shed) -> Int { sheds.cost_count - 1 - shed.cost }
 
+// A step in any direction goes across the screen the way that its arrow points.
+pub proof fn arrows_point_the_way(shed: Shed, direction: Direction) {
+  claim if shed.neighbor(direction) is some(next) {
+    match (column_of(next) - column_of(shed), row_of(next) - row_of(shed)) {
+      (-2, 0) => arrow(direction) == "←"
+      (2, 0) => arrow(direction) == "→"
+      (0, -1) => arrow(direction) == "↑"
+      (0, 1) => arrow(direction) == "↓"
+      else => false
+    }
+  }
+}
+
 // Shades each square by the side that a newcomer would take there.
 fn draw_ground(edit frame: Frame, meeting: Meeting) {
   for shed in sheds.all {

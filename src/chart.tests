@@ -1,4 +1,6 @@
+import ./agenda { stages }
 import ./rival { Tactics }
+import ./watching { opened, style_of, wander }
 
 // With this seed, the first speech sways only the last councilor, toward a bigger shed.
 const seed = 42
@@ -12,10 +14,14 @@ fn meeting_with(proposal: sheds.SizeStep, amendment: sheds.SizeStep) -> Meeting 
   Meeting(councilors, cheapest(proposal), cheapest(amendment), tactics, seed)
 }
 
-fn drawn(meeting: Meeting) -> List<Text> {
+fn frame_of(meeting: Meeting) -> Frame {
   var frame = Frame.new((columns, rows))
   draw(edit frame, meeting)
-  frame.text().lines().map(line => "{line.trim()}")
+  frame
+}
+
+fn drawn(meeting: Meeting) -> List<Text> {
+  frame_of(meeting).text().lines().map(line => "{line.trim()}")
 }
 
 test "sides, territory and a speech's pull can be read without color" {
@@ -38,4 +44,95 @@ test "cost rises up the page, and size grows to the right" {
   lines = drawn(meeting_with(2, 6))
   expect lines[0].starts_with("£8,500┤")
   expect lines[18] == "bicycles  10        20        30        40        50"
+}
+
+// The map's characters by row and column, without its axes.
+fn cells(meeting: Meeting) -> List<List<Char>> {
+  lines = frame_of(meeting).text().lines().first_items(17)
+  lines.map(line => copy line.pad_end(57).char_list()[7..])
+}
+
+// The column and row of the only councilor who is shown with an arrow, and that arrow.
+fn find_arrow(meeting: Meeting) -> (Int, Int, Char) {
+  for row, line in cells(meeting) {
+    if line.find_where(char => char is '←' | '→' | '↑' | '↓') is some(column) {
+      return (column, row, line[column])
+    }
+  }
+
+  panic("nobody has an arrow")
+}
+
+test "a councilor drifts across the screen the way that their arrow points" {
+  councilors =
+    [(12, 8), (5, 8), (19, 8)].map(((size, cost)) => { Councilor { ideal: Shed { size, cost } } })
+
+  var arrows = Set<Char>()
+  for speech_seed in 0..30 {
+    asleep = Tactics { standoff: 1, redraft_ticks: 10_000 }
+    var meeting = Meeting(councilors, cheapest(0), cheapest(24), asleep, u64(speech_seed))
+    (column, row, shown) = find_arrow(meeting)
+    for _ in 0..100 { meeting.tick(none) }
+    (new_column, new_row, _) = find_arrow(meeting)
+    expect (new_column - column, new_row - row) == match shown {
+      '←' => (-6, 0)
+      '→' => (6, 0)
+      '↑' => (0, -3)
+      else => (0, 3)
+    }
+
+    arrows.add(shown)
+  }
+
+  expect arrows.size == 4
+}
+
+fn gap(a: Shed, b: Shed) -> Int { (a.size - b.size).pow(2) + (a.cost - b.cost).pow(2) }
+
+// What README.md's legend puts on a square, with `*` for any arrow.
+fn legend_for(shed: Shed, meeting: Meeting) -> Text {
+  (proposal, amendment) = (meeting.proposal.shed, meeting.amendment.shed)
+  if meeting.councilors.find_where(councilor => councilor.ideal == shed) is some(seat) {
+    side = meeting.councilors[seat].side
+    letters = if side is :proposal { "ABCDEFGHIJKLMNO" } else { "abcdefghijklmno" }
+    letter = letters[seat..seat + 1]
+    if shed == proposal { return "{letter}@" }
+    if shed == amendment { return "{letter}#" }
+    if meeting.speech.swayed.has(seat) { return "{letter}*" }
+    return match side {
+      :proposal => "{letter}+"
+      :amendment => "{letter}-"
+      :undecided => "{letter}?"
+    }
+  }
+
+  if shed == proposal {
+    return if shed == amendment { "#@" } else { "@@" }
+  }
+
+  if shed == amendment { return "##" }
+  if shed == meeting.rival.aim { return "><" }
+  lead = gap(shed, amendment) - gap(shed, proposal)
+  if lead > 0 { "· " } else if lead == 0 { "= " } else { "  " }
+}
+
+// The rival is proved to use only positions and sides, so the map has to show all of those.
+test "all through a meeting, every square shows what the legend says" {
+  var played = opened(each(stages), each(0..2))
+  while played.verdict is none {
+    for row, line in cells(played) {
+      shown = line.map(char => if char is '←' | '→' | '↑' | '↓' { "*" } else { "{char}" })
+      expected = List.filled_by(25, size => legend_for(Shed { size, cost: 16 - row }, played))
+      expect shown.join("") == expected.join("")
+    }
+
+    for _ in 0..13 { wander(edit played) }
+  }
+}
+
+test "each councilor wears the color of their side" {
+  frame = frame_of(meeting_with(2, 6))
+  expect style_of(frame, "A+") == palette.badge(:proposal)
+  expect style_of(frame, "b?") == palette.badge(:undecided)
+  expect style_of(frame, "c→") == palette.badge(:amendment)
 }
