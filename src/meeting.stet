@@ -64,6 +64,11 @@ pub fn Meeting.new(
   proved require council.stand_apart(councilors)
 
   claim council.is_true_record(result.crossings, old councilors, result.councilors, 0)
+  claim result.now == 0 and result.call is none
+  claim result.proposal.shed == proposal and result.amendment.shed == amendment
+
+  // The rival learns nothing from the seed.
+  claim result.rival == Rival(tactics, amendment)
 
   var rng = random.new(seed)
   speech = Speech(0, councilors.size, edit rng)
@@ -99,12 +104,25 @@ pub fn Meeting.ticks_left(self) -> Int {
 // Plays one tick, in which the player asks for this step.
 pub fn Meeting.tick(edit self, step: Direction?) {
   claim if old @verdict is none { @now == old @now + 1 } else { identical(self, old self) }
-  claim if old @call is not none or @now < 1200 { @call == old @call }
+  claim if old @call is not none or @now < 1200 {
+    @call == old @call
+  } else {
+    @call == Call { tick: 1200, caller: :chair }
+  }
 
   claim if old @verdict is none {
     motion.obeys_speed_limit(old @proposal, @proposal)
       and motion.obeys_speed_limit(old @amendment, @amendment)
   }
+
+  // Whenever the speed limit allows, the proposal goes where the player asks, and the amendment
+  // goes toward the aim that's on the map. Neither goes anywhere else.
+  claim if old @verdict is none {
+    motion.follows(old @proposal, @proposal, step)
+      and motion.follows(old @amendment, @amendment, (old @amendment.shed).direction_to(@rival.aim))
+  }
+
+  claim if rival.is_committed(old @rival, old @amendment.shed) { @rival.aim == old @rival.aim }
 
   claim @councilors.size == old @councilors.size
   claim every seat, councilor in @councilors {
@@ -162,7 +180,13 @@ pub fn rival_sees_only_the_map(
   one_step: Direction?,
   other_step: Direction?,
 ) -> Bool {
-  require one.verdict == other.verdict and one.councilors == other.councilors
+  // The fields are named, so that one that's added to a Councilor isn't taken to be visible.
+  require one.verdict == other.verdict and one.councilors.size == other.councilors.size
+  require every seat, councilor in one.councilors {
+    councilor.ideal == other.councilors[seat].ideal
+      and councilor.side == other.councilors[seat].side
+  }
+
   require one.proposal.shed == other.proposal.shed
   require one.amendment == other.amendment and one.rival == other.rival
 

@@ -23,6 +23,15 @@ pub spec fn obeys_speed_limit(before: Motion, after: Motion) -> Bool {
   }
 }
 
+// The motion takes the step if it's free to and the map has room, and otherwise stays put.
+pub spec fn follows(before: Motion, after: Motion, step: Direction?) -> Bool {
+  if before.cooldown == 0 and step is some(direction) {
+    after.shed == (before.shed.neighbor(direction) else before.shed)
+  } else {
+    after.shed == before.shed
+  }
+}
+
 // Spends one tick, and takes the step if the speed limit and the map allow it.
 pub fn Motion.tick(edit self, step: Direction?) {
   claim obeys_speed_limit(old self, self)

@@ -21,6 +21,11 @@ pub fn Rival.new(tactics: Tactics, amendment: Shed) -> Rival {
   Rival { tactics, aim: amendment, redraft_ticks_left: tactics.redraft_ticks }
 }
 
+// The rival can't change its aim until it has got there, and has finished redrafting.
+pub spec fn is_committed(rival: Rival, amendment: Shed) -> Bool {
+  amendment != rival.aim or rival.redraft_ticks_left > 0
+}
+
 // Thinks for one tick, and returns the step that it wants the amendment to take.
 pub fn Rival.choose_step(
   edit self,
@@ -42,6 +47,14 @@ pub fn Rival.choose_step(
 
 // Of the sheds that leave the proposal the fewest votes, returns the one with the shortest walk.
 fn best_aim(councilors: [Councilor], proposal: Shed, amendment: Shed, standoff: Standoff) -> Shed {
+  claim result.distance_squared(proposal) >= standoff * standoff
+  claim every other in sheds.all {
+    if other.distance_squared(proposal) >= standoff * standoff {
+      (votes_left(councilors, proposal, result), amendment.steps_to(result))
+        <= (votes_left(councilors, proposal, other), amendment.steps_to(other))
+    }
+  }
+
   aims = sheds.all.filter(aim => aim.distance_squared(proposal) >= standoff * standoff)
   best = aims.min_by(aim => (votes_left(councilors, proposal, aim), amendment.steps_to(aim)))
   best else panic("the map is wider than any standoff")

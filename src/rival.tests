@@ -38,3 +38,13 @@ test "it redrafts before it moves, and then keeps its aim although the proposal 
 
   expect rival.aim == aim
 }
+
+test "it redrafts for the whole time at every stop, and then aims at the proposal's new place" {
+  var rival = Rival(Tactics { standoff: 4, redraft_ticks: 3 }, center)
+  for proposal in [center, below, center] {
+    stop = rival.aim
+    for _ in 0..3 { expect rival.choose_step(triangle, proposal, stop) is none }
+    expect rival.choose_step(triangle, proposal, stop) is not none
+    expect rival.aim == best_aim(triangle, proposal, stop, 4)
+  }
+}
