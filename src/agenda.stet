@@ -52,6 +52,9 @@ const opening_proposal = Shed { size: 23, cost: 15 }
 const opening_amendment = Shed { size: 12, cost: 8 }
 
 pub fn Stage.open_meeting(self, edit rng: random.Rng) -> Meeting {
+  claim result.councilors.size == @seats and result.rival.tactics == @tactics
+  claim result.now == 0 and result.call is none
+
   councilors = council.convene(@seats, edit rng)
   Meeting(councilors, opening_proposal, opening_amendment, @tactics, rng.next())
 }

@@ -2,6 +2,7 @@
 import random
 import ./agenda { StageNumber }
 import ./meeting { Meeting }
+import ./motion
 import ./sheds { Direction }
 
 pub type Screen = briefing | playing | paused | verdict | minutes | finale
@@ -15,8 +16,17 @@ pub type App {
   queued_steps: List<Direction> = [],
   rng: random.Rng,
 }
+  claim @meeting.councilors.size == agenda.stages[@stage].seats
+
+  // The result is shown as soon as the votes are counted, and never before.
+  claim (@meeting.verdict is not none) == (@screen is :verdict | :minutes | :finale)
+
+  // Only the last committee's vote builds the shed.
+  claim if @screen is :finale { @stage == 4 and @meeting.verdict == :carried }
 
 pub fn App.new(seed: Int) -> App {
+  claim result.screen is :briefing and result.stage == 0 and result.defeats == 0
+
   var rng = random.new(seed)
   meeting = agenda.stages[0].open_meeting(edit rng)
   App { meeting, rng }
@@ -26,6 +36,8 @@ pub fn App.is_carried(self) -> Bool { @meeting.verdict == :carried }
 
 // Keeps only the latest step along each axis, so that a held key doesn't build up a backlog.
 pub fn App.steer(edit self, direction: Direction) {
+  claim identical(self, App { ..old self, queued_steps: @queued_steps })
+
   @queued_steps.retain(queued => queued.changes_size() != direction.changes_size())
   @queued_steps.push(direction)
 }
@@ -33,6 +45,17 @@ pub fn App.steer(edit self, direction: Direction) {
 pub fn App.call_vote(edit self) { @meeting.call_vote() }
 
 pub fn App.tick(edit self) {
+  claim @stage == old @stage and @defeats == old @defeats
+
+  // The game adds no time and no speed to the meeting's, and holds back no step that's allowed.
+  claim if old @meeting.verdict is none {
+    @meeting.now == old @meeting.now + 1
+      and motion.obeys_speed_limit(old @meeting.amendment, @meeting.amendment)
+      and motion.follows(old @meeting.proposal, @meeting.proposal, (old @queued_steps).first())
+  } else {
+    identical(@meeting, old @meeting)
+  }
+
   has_step = @meeting.proposal.can_step() and not @queued_steps.is_empty()
   @meeting.tick(if has_step { @queued_steps.remove(0) } else { none })
   if @meeting.verdict is not none { @screen = :verdict }
@@ -44,6 +67,22 @@ pub fn App.pause(edit self) {
 
 // Goes on to the next screen.
 pub fn App.proceed(edit self) {
+  // A win moves on by one committee, and a defeat is counted and repeats the same one.
+  claim match old @screen {
+    :minutes if old @meeting.verdict == :lost => {
+      @screen is :briefing and @stage == old @stage and @defeats == old @defeats + 1
+    }
+    :minutes if old @stage < 4 => {
+      @screen is :briefing and @stage == old @stage + 1 and @defeats == old @defeats
+    }
+    :minutes => @screen is :finale and @defeats == old @defeats
+    :finale => @screen is :briefing and @stage == 0 and @defeats == 0
+    else => @stage == old @stage and @defeats == old @defeats
+  }
+
+  // A meeting is left as it is until the next one opens.
+  claim if @screen is :briefing { @meeting.now == 0 } else { identical(@meeting, old @meeting) }
+
   @queued_steps.clear()
   match @screen {
     :briefing | :playing | :paused => @screen = :playing

@@ -48,3 +48,33 @@ test "five wins build the shed, and then the game starts over" {
   app.proceed()
   expect app.screen is :briefing and app.stage == 0 and app.defeats == 0
 }
+
+// The squares that the proposal visits in the second after these keys, from 23 across and 15 up.
+fn App.path_after(edit self, keys: [Direction]) -> List<(Int, Int)> {
+  for key in keys { @steer(key) }
+  var path = List<(Int, Int)>()
+  for _ in 0..20 {
+    @tick()
+    path.push((@meeting.proposal.shed.size, @meeting.proposal.shed.cost))
+  }
+
+  path.dedup()
+  path
+}
+
+test "keys wait their turn, and only the latest along each axis is kept" {
+  var app = App(1)
+  app.proceed()
+  expect app.path_after([:smaller, :cheaper]) == [(22, 15), (22, 14)]
+  expect app.path_after([:cheaper, :smaller]) == [(22, 13), (21, 13)]
+  expect app.path_after([:smaller, :cheaper, :bigger]) == [(21, 12), (22, 12)]
+}
+
+test "a key that was waiting is dropped by a pause" {
+  var app = App(1)
+  app.proceed()
+  app.steer(:smaller)
+  app.pause()
+  app.proceed()
+  expect app.path_after([]) == [(23, 15)]
+}
