@@ -41,3 +41,19 @@ test "a seed has to be a number" {
   Env.arguments = ["--seed", "shed"]
   expect main() == 2
 }
+
+// All that's sent to the terminal in the first two seconds of a meeting.
+fn opening_with(seed: Str) -> List<u8> {
+  Env.arguments = ["--seed", seed]
+  Stdout.out.clear()
+  Stdin.after(1s, "\r")
+  Stdin.after(3s, "q")
+  expect main() == 0
+  Stdout.out
+}
+
+test "the same seed brings the same meeting, and another seed doesn't" {
+  run_as_written()
+  first = opening_with("7")
+  expect opening_with("7") == first and opening_with("8") != first
+}

@@ -1,4 +1,6 @@
 // A Session runs the view with no terminal.
+import ./dodging { refuge }
+import ./minutes
 import ./sheds { Shed }
 
 const left = "\x1b[D"
@@ -63,6 +65,20 @@ test "a burst of keys makes one step along each axis" {
   expect game.app.meeting.proposal.shed == Shed { size: 22, cost: 14 }
 }
 
+test "a held key moves five squares a second, and doesn't hurry or hold up the countdown" {
+  var game = in_debate()
+  game.press(" ")
+  for _ in 0..499 {
+    game.session.advance(10ms)
+    game.press("{left} ")
+    if game.app.meeting.now == 60 { expect game.app.meeting.proposal.shed.size == 23 - 15 }
+  }
+
+  expect game.app.meeting.verdict is none
+  game.session.advance(10ms)
+  expect game.screen().contains(" of 5 seats.")
+}
+
 test "Space starts the countdown, and more Spaces don't dismiss the verdict" {
   var game = in_debate()
   game.press(" ")
@@ -119,6 +135,76 @@ test "the minutes follow the verdict, and scroll back to the opening" {
 
   game.press("\x1b[A".repeat(game.app.meeting.crossings.size))
   expect game.screen().contains("0:00.0 Abbott")
+}
+
+table arrow_key(direction: Direction) -> Str {
+  :smaller => left
+  :bigger  => "\x1b[C"
+  :cheaper => down
+  :dearer  => "\x1b[A"
+}
+
+// Steers to where the vote can be won, and calls it from there.
+fn Game.dodge_until_the_count(edit self) {
+  while @app.screen is :playing {
+    step = @app.meeting.proposal.shed.direction_to(refuge(@app.meeting))
+    @press(if step is some(direction) { arrow_key(direction) } else { " " })
+    @wait(200ms)
+  }
+}
+
+fn Game.expect_briefing(edit self, number: Int) {
+  screen = @screen()
+  stage = agenda.stages[number]
+  expect screen.contains("{stage.body}, against {stage.rival}")
+  expect screen.contains("Opposing you is {stage.rival},")
+  for other, target in ["3 of 5", "4 of 7", "5 of 9", "7 of 12", "8 of 15"] {
+    mark = if other < number { "✓" } else if other == number { ">" } else { " " }
+    body = agenda.stages[other].body.pad_end(26)
+    expect screen.contains("{mark}  {other + 1}. {body}{target} seats to win")
+  }
+}
+
+// Checks the screen after a count, and returns whether the count was won.
+fn Game.expect_minutes(edit self) -> Bool {
+  screen = @screen()
+  meeting = @app.meeting
+  seats = meeting.councilors.size
+  for seat in 0..seats { expect screen.contains(minutes.roll_call(meeting, seat)) }
+
+  ayes = screen.count("Aye ")
+  is_won = 2 * ayes > seats
+  expect screen.contains("{if is_won { "CARRIED" } else { "LOST" }}, with {ayes} of {seats} seats.")
+  expect screen.contains(if is_won { "Enter go on" } else { "Enter try again" })
+  expect not screen.contains("…")
+  is_won
+}
+
+test "a whole game is played by its keys, and each screen tells what happened" {
+  var game = in_debate(), wins = 0, defeats = 1
+  game.press(" ")
+  game.wait(5s)
+  game.press("\r")
+  expect not game.expect_minutes()
+
+  while wins < 5 {
+    game.press("\r")
+    game.expect_briefing(wins)
+    game.press("\r")
+    game.dodge_until_the_count()
+    game.press("\r")
+    if game.expect_minutes() { wins += 1 } else { defeats += 1 }
+  }
+
+  shed = game.app.meeting.proposal.shed
+  game.press("\r")
+  screen = game.screen()
+  expect screen.contains("RESOLVED: a shed for {shed.bicycles()} bicycles")
+  expect screen.contains("at £{shed.pounds().with_commas()}.")
+  expect screen.contains("after {defeats} defeat")
+
+  game.press("\r")
+  game.expect_briefing(0)
 }
 
 test "whatever keys are pressed, nothing on the page is cut short" (choices: [u8; 40]) {
