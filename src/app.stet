@@ -42,7 +42,13 @@ pub fn App.steer(edit self, direction: Direction) {
   @queued_steps.push(direction)
 }
 
-pub fn App.call_vote(edit self) { @meeting.call_vote() }
+pub fn App.call_vote(edit self) {
+  claim @meeting.call
+    == (old @meeting.call else meeting.Call { tick: old @meeting.now, caller: :player })
+  claim @meeting.now == old @meeting.now
+
+  @meeting.call_vote()
+}
 
 pub fn App.tick(edit self) {
   claim @stage == old @stage and @defeats == old @defeats
@@ -62,6 +68,8 @@ pub fn App.tick(edit self) {
 }
 
 pub fn App.pause(edit self) {
+  claim @screen is not :playing and identical(self, App { ..old self, screen: @screen })
+
   if @screen is :playing { @screen = :paused }
 }
 

@@ -101,6 +101,22 @@ test "a pause stops the clock and ignores the controls" {
   expect game.app.meeting.proposal.shed == Shed { size: 23, cost: 15 }
 }
 
+test "the vote can be called at any time, and a pause during the countdown takes nothing from it" {
+  var game = in_debate()
+  game.wait(each(0s, 30s, 59950ms))
+  game.press(" ")
+  game.wait(2s)
+  game.press("p")
+  game.wait(10s)
+  expect game.screen().contains("PAUSED") and game.screen().contains("VOTE IN 3")
+
+  game.press("\r")
+  game.wait(2950ms)
+  expect game.screen().contains("VOTE IN 1")
+  game.wait(50ms)
+  expect game.screen().contains(" of 5 seats.")
+}
+
 test "the meeting waits while the terminal is too small" {
   var game = in_debate()
   game.session.resize(each((79, 24), (80, 23)))
@@ -146,7 +162,10 @@ table arrow_key(direction: Direction) -> Str {
 
 // Steers to where the vote can be won, and calls it from there.
 fn Game.dodge_until_the_count(edit self) {
+  var waits = 0
   while @app.screen is :playing {
+    expect @app.meeting.now == 4 * waits  // The clock runs at one pace in every committee.
+    waits += 1
     step = @app.meeting.proposal.shed.direction_to(refuge(@app.meeting))
     @press(if step is some(direction) { arrow_key(direction) } else { " " })
     @wait(200ms)
