@@ -41,12 +41,20 @@ test "the figures and the color turn at more than half of the seats" {
     ((5, 0, 0), "Ayes 0 of 5, need 3", "abc│de", "You're 3 votes short.", Side.amendment),
     ((6, 0, 6), "Ayes 6 of 12, need 7", "GHIJKLa│bcdef", "You're 1 vote short.", Side.amendment),
     ((5, 0, 7), "Ayes 7 of 12, need 7", "FGHIJKL│abcde", "You have a majority.", Side.proposal),
+    ((7, 0, 8), "Ayes 8 of 15, need 8", "HIJKLMNO│abcdefg", "You have a majority.", Side.proposal),
   )
 
   frame = drawn(divided(noes, undecided, ayes))
   expect sidebar(frame)[4] == heading and sidebar(frame)[5] == benches
   expect bottom_line(frame) == "{standing.pad_end(24)}The chair calls the vote in 60 s."
   expect style_of(frame, standing) == palette.badge(leader)
+}
+
+test "the benches wear the colors of their sides" {
+  frame = drawn(divided(2, 2, 6))
+  expect style_of(frame, "EFGHIJ") == palette.badge(:proposal)
+  expect style_of(frame, "cd") == palette.badge(:undecided)
+  expect style_of(frame, "ab") == palette.badge(:amendment)
 }
 
 test "the countdown's seconds and bar run out together, at the count" {

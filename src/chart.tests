@@ -42,7 +42,10 @@ test "the rival's aim is marked" {
 
 test "cost rises up the page, and size grows to the right" {
   lines = drawn(meeting_with(2, 6))
-  expect lines[0].starts_with("£8,500┤")
+  for quarter, label in ["£8,500┤", "£6,500┤", "£4,500┤", "£2,500┤", "£500┤"] {
+    expect lines[4 * quarter].starts_with(label)
+  }
+
   expect lines[18] == "bicycles  10        20        30        40        50"
 }
 
@@ -130,8 +133,10 @@ test "all through a meeting, every square shows what the legend says" {
   }
 }
 
-test "each councilor wears the color of their side" {
+test "the ground and each councilor wear the color of their side" {
   frame = frame_of(meeting_with(2, 6))
+  expect style_of(frame, "· ") == palette.ground(:proposal)
+  expect style_of(frame, "= ") == palette.ground(:undecided)
   expect style_of(frame, "A+") == palette.badge(:proposal)
   expect style_of(frame, "b?") == palette.badge(:undecided)
   expect style_of(frame, "c→") == palette.badge(:amendment)

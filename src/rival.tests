@@ -14,6 +14,12 @@ test "from anywhere, it finds a shed that takes two of three supporters" (amendm
   expect votes_left(triangle, center, aim) == 1
 }
 
+test "it knows that a tie takes no supporter away, and wins nobody for the proposal" {
+  councilor = Councilor { ideal: Shed { size: 12, cost: 3 }, side: each(council.Side.all) }
+  as_near = Shed { size: 8, cost: 3 }
+  expect votes_left([councilor], center, as_near) == if councilor.side is :proposal { 1 } else { 0 }
+}
+
 test "it stays put if it can do no better" { expect best_aim(triangle, center, below, 4) == below }
 
 test "it never aims inside its standoff" (
