@@ -22,10 +22,13 @@
 ## Other rules
 - Nearness is straight-line distance in squares. A square is 2 bicycles wide and £500 tall.
 - The speed limit is five squares a second, with no diagonal steps. Keys that come faster wait their
-  turn, but only the latest one along each axis is kept.
+  turn, but only the latest one along each axis is kept. A pause drops those that are waiting.
 - The two motions can share a square, which is a tie for everyone.
 - A vote that has been called can't be withdrawn. Speeches and the rival carry on until the count.
-- A speech lands after four seconds, and moves half of its listeners by up to three squares. They
-  stop at the edge of the map, and never share a square with a colleague.
+- A speech lands after four seconds, and moves half of its listeners, rounded down, by up to three
+  squares. They stop at the edge of the map, and never share a square with a colleague.
+- A swayed councilor's arrow stays until the next speaker rises, half a second after the last drift.
+  It's shown even if the edge or a colleague is in their way.
+- The minutes round a time down to a tenth of a second.
 - A defeat repeats the same committee with a new council, as often as it takes. Nothing is saved.
 - A meeting stands still while the terminal is too small to show it.

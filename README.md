@@ -37,14 +37,44 @@ For every meeting, however it's played:
 - Each councilor backs the nearer of the proposal and the amendment, and keeps their side in a tie.
 - The proposal is carried exactly when more than half of all the seats back it at the count.
 - Both motions stay on the map, and move at most one square in four ticks of the game's clock.
-- Once called, the vote is counted exactly 100 ticks later, and the meeting doesn't change after it.
-- The rival's move depends only on what the map shows, and on its own plan and timing. The key that
-  you're pressing and the speeches to come make no difference to it.
-- The record behind the minutes gains every change of side, once and with its tick, and nothing
-  else. No entry is lost or altered.
+  Whenever that limit and the edge allow, the proposal takes the next step that's waiting, and the
+  amendment steps toward its aim. The rival keeps that aim until it has arrived and redrafted.
+- You can call the vote at any time before the chair does. It's counted exactly 100 ticks later,
+  and the meeting doesn't change after it.
+- The rival's move depends only on where the motions and councilors stand, whose side each is on,
+  and its own plan and timing. The key that you're pressing and the speeches to come make no
+  difference to it.
+- A speech begins every 110 ticks, and sways half of its listeners, rounded down. Each of them
+  drifts a square its way after 80, 90 and 100 ticks, unless that square is off the map, or a
+  colleague holds it just before or after. Nobody else moves, and no two councilors share a square.
+- The meeting's record gains every change of side, once and with its tick, and nothing else. No
+  entry is lost or altered.
+- A win moves the shed on by one committee, and a defeat repeats the same one. Only a win at the
+  last builds the shed.
+
+For what you read, the proofs go as far as the words and colors that are handed to the screen:
+- The minutes are in order of time. They have one entry for each desertion, with the councilor's
+  name and the tick, and no other entry says "deserts".
+- A councilor's line in the roll call has their vote and name. It says how often and when they last
+  deserted, if they ever did, and otherwise it doesn't call them a deserter.
+- "Ayes" counts your supporters, and "need" is the smallest majority.
+- The status line has your color exactly when a count would carry the proposal. Until the count it
+  says "You have a majority." at just those times, and otherwise how many votes you're short. After
+  the count it gives the true result.
+- Each direction's arrow points the way that a step in that direction goes on the map.
 
 ## What's only tested
-The wording of the minutes, the screens and keys, the drift after a speech, how well the rival aims,
-the progress through the committees, and that a tick is a twentieth of a second. Simulated players
-check that dodging usually wins and that standing still usually loses. Indexes and arithmetic that
-the compiler can't show to be safe are checked at run time.
+- **That all of this reaches the screen.** Whole meetings of all five committees are drawn. The
+  minute book is compared with a clerk's own notes, each square of the map with its legend, and the
+  figures with the meeting. One test plays a whole game by its keys.
+- **The rest of the wording:** the councilors' names, how a tick is written as a time, the other
+  entries in the minutes, the seconds and the bar of the countdown, the briefing and the ending.
+- **The keys and the clock:** what each key does, which steps are kept waiting, that a tick is a
+  twentieth of a second, and that a pause or a small terminal stops it.
+- **How well the rival plays.** Its search is proved to find the best shed by its own count of the
+  votes. That count, and how long it redrafts, are only tested. Simulated players check that dodging
+  usually wins and that standing still usually loses.
+
+The proofs are about calls that return. Indexes and arithmetic that the compiler can't show to be
+safe are checked at run time, as is that a new council has room to stand and the rival has a shed to
+aim at.
