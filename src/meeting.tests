@@ -116,3 +116,12 @@ test "every speech of a meeting moves those whom it swayed, even during the coun
     }
   }
 }
+
+test "two meetings can look alike although their speeches differ, and the rival can't tell" {
+  eager = Tactics { standoff: 1, redraft_ticks: 0 }
+  councilors = [sized(2), sized(10), sized(20)].map(ideal => Councilor { ideal })
+  one = Meeting(councilors, sized(6), sized(14), eager, seed)
+  other = Meeting(councilors, sized(6), sized(14), eager, seed + 1)
+  expect one.speech != other.speech
+  expect rival_sees_only_the_map(one, other, :smaller, :bigger)
+}
