@@ -65,6 +65,16 @@ test "a burst of keys makes one step along each axis" {
   expect game.app.meeting.proposal.shed == Shed { size: 22, cost: 14 }
 }
 
+test "two keys that are tapped together, again and again, move the proposal both ways" {
+  var game = in_debate()
+  for _ in 0..10 {
+    game.press(left + down)
+    game.wait(200ms)
+  }
+
+  expect game.app.meeting.proposal.shed == Shed { size: 18, cost: 10 }
+}
+
 test "a held key moves five squares a second, and doesn't hurry or hold up the countdown" {
   var game = in_debate()
   game.press(" ")
