@@ -18,6 +18,13 @@ pub type App {
 }
   claim @meeting.councilors.size == agenda.stages[@stage].seats
 
+  // At most one step waits along each axis.
+  claim every place in 0..@queued_steps.size {
+    every ahead in 0..place {
+      @queued_steps[ahead].changes_size() != @queued_steps[place].changes_size()
+    }
+  }
+
   // The result is shown as soon as the votes are counted, and never before.
   claim (@meeting.verdict is not none) == (@screen is :verdict | :minutes | :finale)
 
@@ -37,6 +44,13 @@ pub fn App.is_carried(self) -> Bool { @meeting.verdict == :carried }
 // Keeps only the latest step along each axis, so that a held key doesn't build up a backlog.
 pub fn App.steer(edit self, direction: Direction) {
   claim identical(self, App { ..old self, queued_steps: @queued_steps })
+
+  // The key waits, and no axis that was already waiting loses its place in the line.
+  claim @queued_steps.has(direction) and @queued_steps.size >= old @queued_steps.size
+  claim every place, waiting in old @queued_steps {
+    @queued_steps[place]
+      == if waiting.changes_size() == direction.changes_size() { direction } else { waiting }
+  }
 
   @queued_steps.retain(queued => queued.changes_size() != direction.changes_size())
   @queued_steps.push(direction)
@@ -60,6 +74,13 @@ pub fn App.tick(edit self) {
       and motion.follows(old @meeting.proposal, @meeting.proposal, (old @queued_steps).first())
   } else {
     identical(@meeting, old @meeting)
+  }
+
+  // A step leaves the line when its turn comes, and at no other time.
+  claim if old @meeting.proposal.cooldown == 0 and old @queued_steps.size > 0 {
+    @queued_steps == (old @queued_steps)[1..]
+  } else {
+    @queued_steps == old @queued_steps
   }
 
   has_step = @meeting.proposal.can_step() and not @queued_steps.is_empty()

@@ -1,4 +1,5 @@
 import ./dodging { refuge }
+import ./sheds { Shed }
 
 // Plays from a briefing until the screen after the minutes, and returns whether the shed passed.
 fn App.attend(edit self, dodges: Bool) -> Bool {
@@ -68,6 +69,37 @@ test "keys wait their turn, and only the latest along each axis is kept" {
   expect app.path_after([:smaller, :cheaper]) == [(22, 15), (22, 14)]
   expect app.path_after([:cheaper, :smaller]) == [(22, 13), (21, 13)]
   expect app.path_after([:smaller, :cheaper, :bigger]) == [(21, 12), (22, 12)]
+}
+
+// The latest key along an axis, and the tick since which that axis has gone without a step.
+data Wish { direction: Direction, since: Int }
+
+// There's room for two keys before each tick, and too few ticks to reach an edge from the middle.
+test "however keys are mixed, each axis gets its latest step within two turns" (
+  presses: [[Direction?; 2]; 32],
+) {
+  var app = App(1), wishes = Map<Bool, Wish>()
+  app.proceed()
+  while app.meeting.proposal.shed.direction_to(Shed { size: 12, cost: 8 }) is some(step) {
+    _ = app.path_after([step])
+  }
+
+  for now, keys in presses {
+    for key in keys {
+      direction = key else continue
+      app.steer(direction)
+      since = wishes.get(direction.changes_size())?.since else now
+      wishes[direction.changes_size()] = Wish { direction, since }
+    }
+
+    from = app.meeting.proposal.shed
+    app.tick()
+    if from.direction_to(app.meeting.proposal.shed) is some(step) {
+      expect wishes.swap_remove(step.changes_size())?.direction == step
+    }
+
+    expect wishes.all((_, wish) => now - wish.since < 2 * motion.ticks_per_step)
+  }
 }
 
 test "a key that was waiting is dropped by a pause" {
