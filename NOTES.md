@@ -22,7 +22,8 @@
 ## Other rules
 - Nearness is straight-line distance in squares. A square is 2 bicycles wide and £500 tall.
 - The speed limit is five squares a second, with no diagonal steps. Keys that come faster wait their
-  turn, but only the latest one along each axis is kept. A pause drops those that are waiting.
+  turn. A later key along the same axis takes the earlier one's place in the line, so neither axis
+  can shut the other out. A pause drops those that are waiting.
 - The two motions can share a square, which is a tie for everyone.
 - A vote that has been called can't be withdrawn. Speeches and the rival carry on until the count.
 - A speech lands after four seconds, and moves half of its listeners, rounded down, by up to three

@@ -52,8 +52,12 @@ pub fn App.steer(edit self, direction: Direction) {
       == if waiting.changes_size() == direction.changes_size() { direction } else { waiting }
   }
 
-  @queued_steps.retain(queued => queued.changes_size() != direction.changes_size())
-  @queued_steps.push(direction)
+  same_axis = @queued_steps.find_where(queued => queued.changes_size() == direction.changes_size())
+  if same_axis is some(place) {
+    @queued_steps[place] = direction
+  } else {
+    @queued_steps.push(direction)
+  }
 }
 
 pub fn App.call_vote(edit self) {

@@ -68,7 +68,7 @@ test "keys wait their turn, and only the latest along each axis is kept" {
   app.proceed()
   expect app.path_after([:smaller, :cheaper]) == [(22, 15), (22, 14)]
   expect app.path_after([:cheaper, :smaller]) == [(22, 13), (21, 13)]
-  expect app.path_after([:smaller, :cheaper, :bigger]) == [(21, 12), (22, 12)]
+  expect app.path_after([:smaller, :cheaper, :bigger]) == [(22, 13), (22, 12)]
 }
 
 // The latest key along an axis, and the tick since which that axis has gone without a step.
