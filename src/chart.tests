@@ -90,6 +90,34 @@ test "a councilor drifts across the screen the way that their arrow points" {
   expect arrows.size == 4
 }
 
+// Cobb is the one whom the first speech sways, toward a bigger shed.
+fn cobb_after(ticks: Int, birch: sheds.SizeStep, cobb: sheds.SizeStep) -> Text {
+  councilors = [cheapest(0), cheapest(birch), cheapest(cobb)].map(ideal => Councilor { ideal })
+  asleep = Tactics { standoff: 1, redraft_ticks: 10_000 }
+  var meeting = Meeting(councilors, cheapest(2), cheapest(6), asleep, seed)
+  for _ in 0..ticks { meeting.tick(none) }
+  "c{drawn(meeting)[16].cut('c').1?.char_list().first() else panic("Cobb isn't on the map")}"
+}
+
+test "a councilor with no room to drift has no arrow" {
+  expect cobb_after(0, birch: 12, cobb: 10) == "c→"
+  expect cobb_after(0, birch: 11, cobb: 10) == "c-"
+  expect cobb_after(0, birch: 12, cobb: 24) == "c-"
+}
+
+test "an arrow goes with the last drift" {
+  expect cobb_after(99, birch: 4, cobb: 10) == "c→"
+  expect cobb_after(100, birch: 4, cobb: 10) == "c-"
+}
+
+test "a speech that the count will cut off puts no arrow on the map" {
+  var meeting = meeting_with(2, 6)
+  for _ in 0..20 { meeting.tick(none) }
+  meeting.call_vote()
+  while meeting.speech.began == 0 { meeting.tick(none) }
+  expect not cells(meeting).any(line => line.any(char => char is '←' | '→' | '↑' | '↓'))
+}
+
 fn gap(a: Shed, b: Shed) -> Int { (a.size - b.size).pow(2) + (a.cost - b.cost).pow(2) }
 
 // What README.md's legend puts on a square, with `*` for any arrow.
