@@ -120,8 +120,28 @@ test "a speech that the count will cut off puts no arrow on the map" {
 
 fn gap(a: Shed, b: Shed) -> Int { (a.size - b.size).pow(2) + (a.cost - b.cost).pow(2) }
 
-// What README.md's legend puts on a square, with `*` for any arrow.
-fn legend_for(shed: Shed, meeting: Meeting) -> Text {
+// Plays on until the next speaker or the count, and returns the way that each councilor first goes.
+fn foreseen_arrows(meeting: Meeting) -> Map<Seat, Text> {
+  var later = copy meeting, arrows = Map<Seat, Text>()
+  while later.verdict is none and later.speech.began == meeting.speech.began {
+    later.tick(none)
+    for seat, councilor in meeting.councilors {
+      (from, to) = (councilor.ideal, later.councilors[seat].ideal)
+      if from == to or arrows.has(seat) { continue }
+      arrows[seat] = match (to.size - from.size, to.cost - from.cost) {
+        (-1, 0) => "←"
+        (1, 0) => "→"
+        (0, 1) => "↑"
+        else => "↓"
+      }
+    }
+  }
+
+  arrows
+}
+
+// What README.md's legend puts on a square.
+fn legend_for(shed: Shed, meeting: Meeting, arrows: Map<Seat, Text>) -> Text {
   (proposal, amendment) = (meeting.proposal.shed, meeting.amendment.shed)
   if meeting.councilors.find_where(councilor => councilor.ideal == shed) is some(seat) {
     side = meeting.councilors[seat].side
@@ -129,7 +149,7 @@ fn legend_for(shed: Shed, meeting: Meeting) -> Text {
     letter = letters[seat..seat + 1]
     if shed == proposal { return "{letter}@" }
     if shed == amendment { return "{letter}#" }
-    if meeting.speech.swayed.has(seat) { return "{letter}*" }
+    if arrows.get(seat) is some(way) { return "{letter}{way}" }
     return match side {
       :proposal => "{letter}+"
       :amendment => "{letter}-"
@@ -147,18 +167,36 @@ fn legend_for(shed: Shed, meeting: Meeting) -> Text {
   if lead > 0 { "· " } else if lead == 0 { "= " } else { "  " }
 }
 
+fn expect_legend(played: Meeting) {
+  arrows = foreseen_arrows(played)
+  for row, line in cells(played) {
+    expected = List.filled_by(25, size => legend_for(Shed { size, cost: 16 - row }, played, arrows))
+    expect line.map(char => "{char}").join("") == expected.join("")
+  }
+}
+
 // The rival is proved to use only positions and sides, so the map has to show all of those.
 test "all through a meeting, every square shows what the legend says" {
   var played = opened(each(stages), each(0..2))
   while played.verdict is none {
-    for row, line in cells(played) {
-      shown = line.map(char => if char is '←' | '→' | '↑' | '↓' { "*" } else { "{char}" })
-      expected = List.filled_by(25, size => legend_for(Shed { size, cost: 16 - row }, played))
-      expect shown.join("") == expected.join("")
-    }
-
+    expect_legend(played)
     for _ in 0..13 { wander(edit played) }
   }
+}
+
+test "whenever the vote is called, the arrows are exactly the drifts to come" (
+  stage: agenda.StageNumber,
+  council_seed: Int,
+  call_at: u8,
+  look_at: u8,
+) {
+  var played = opened(stages[stage], council_seed)
+  for now in 0..look_at {
+    if now == call_at { played.call_vote() }
+    wander(edit played)
+  }
+
+  expect_legend(played)
 }
 
 test "the ground and each councilor wear the color of their side" {
