@@ -28,8 +28,8 @@
 - A vote that has been called can't be withdrawn. Speeches and the rival carry on until the count.
 - A speech lands after four seconds, and moves half of its listeners, rounded down, by up to three
   squares. They stop at the edge of the map, and never share a square with a colleague.
-- A swayed councilor's arrow stays until the next speaker rises, half a second after the last drift.
-  It's shown even if the edge or a colleague is in their way.
+- An arrow shows a councilor's next drift in the current speech. There's none if the edge, a
+  colleague or the count will stop them first.
 - The minutes round a time down to a tenth of a second.
 - A defeat repeats the same committee with a new council, as often as it takes. Nothing is saved.
 - A meeting stands still while the terminal is too small to show it.

@@ -27,15 +27,14 @@ pub fn draw(edit frame: Frame, meeting: Meeting) {
     frame.put(column_of(proposal), row_of(proposal), "@@", palette.proposal)
   }
 
-  for seat in 0..meeting.councilors.size { draw_councilor(edit frame, meeting, seat) }
+  for seat, drift in meeting.drifts_to_come() { draw_councilor(edit frame, meeting, seat, drift) }
 }
 
-fn draw_councilor(edit frame: Frame, meeting: Meeting, seat: Seat) {
+fn draw_councilor(edit frame: Frame, meeting: Meeting, seat: Seat, drift: Direction?) {
   Councilor { ideal, side } = meeting.councilors[seat]
   var badge = initial(seat, side)
   if ideal != meeting.proposal.shed and ideal != meeting.amendment.shed {
-    pull = meeting.speech.pull(meeting.councilors, seat)
-    badge.add(if pull is some(direction) { arrow(direction) } else { mark(side) })
+    badge.add(if drift is some(direction) { arrow(direction) } else { mark(side) })
   }
 
   frame.put(column_of(ideal), row_of(ideal), badge, palette.badge(side))

@@ -55,15 +55,13 @@ fn cells(meeting: Meeting) -> List<List<Char>> {
   lines.map(line => copy line.pad_end(57).char_list()[7..])
 }
 
-// The column and row of the only councilor who is shown with an arrow, and that arrow.
-fn find_arrow(meeting: Meeting) -> (Int, Int, Char) {
+// The column and row of the first character on the map that's wanted.
+fn find_cell(meeting: Meeting, is_wanted: fn(Char) -> Bool) -> (Int, Int) {
   for row, line in cells(meeting) {
-    if line.find_where(char => char is '←' | '→' | '↑' | '↓') is some(column) {
-      return (column, row, line[column])
-    }
+    if line.find_where(is_wanted) is some(column) { return (column, row) }
   }
 
-  panic("nobody has an arrow")
+  panic("it isn't on the map")
 }
 
 test "a councilor drifts across the screen the way that their arrow points" {
@@ -74,9 +72,11 @@ test "a councilor drifts across the screen the way that their arrow points" {
   for speech_seed in 0..30 {
     asleep = Tactics { standoff: 1, redraft_ticks: 10_000 }
     var meeting = Meeting(councilors, cheapest(0), cheapest(24), asleep, u64(speech_seed))
-    (column, row, shown) = find_arrow(meeting)
+    (arrow_column, row) = find_cell(meeting, char => char is '←' | '→' | '↑' | '↓')
+    column = arrow_column - 1
+    (letter, shown) = (cells(meeting)[row][column], cells(meeting)[row][arrow_column])
     for _ in 0..100 { meeting.tick(none) }
-    (new_column, new_row, _) = find_arrow(meeting)
+    (new_column, new_row) = find_cell(meeting, char => char.lower_ascii() == letter.lower_ascii())
     expect (new_column - column, new_row - row) == match shown {
       '←' => (-6, 0)
       '→' => (6, 0)

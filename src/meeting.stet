@@ -101,6 +101,13 @@ pub fn Meeting.ticks_left(self) -> Int {
   deadline - @now
 }
 
+// By seat, the way that each councilor will next drift before this speech or the meeting is over.
+pub fn Meeting.drifts_to_come(self) -> List<Direction?> {
+  // A vote that's called from now on is counted too late to cut this speech off.
+  latest_count = (@call?.tick else debate_ticks) + countdown_ticks
+  @speech.drifts_to_come(@councilors, @now, until: latest_count)
+}
+
 // Plays one tick, in which the player asks for this step.
 pub fn Meeting.tick(edit self, step: Direction?) {
   claim if old @verdict is none { @now == old @now + 1 } else { identical(self, old self) }

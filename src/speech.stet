@@ -81,7 +81,7 @@ proof fn all_but_one_listen(seats: [Seat], speaker: Int) {
 pub fn Speech.is_over(self, now: Tick) -> Bool { now - @began >= speech_ticks }
 
 // The way that the speech is pulling this councilor, if it swayed them.
-pub fn Speech.pull(self, councilors: [Councilor], seat: Seat) -> Direction? {
+fn Speech.pull(self, councilors: [Councilor], seat: Seat) -> Direction? {
   if not @swayed.has(seat) { return none }
   match @argument {
     :urge(direction) => direction
@@ -142,4 +142,22 @@ pub fn Speech.sway(self, edit councilors: [Councilor], now: Tick) {
     next = councilors[seat].ideal.neighbor(direction) else continue
     if council.is_vacant(councilors, next) { councilors[seat].ideal = next }
   }
+}
+
+// By seat, the way that the speech will next move each councilor after `now`, if it does so by
+// `until`. It's rehearsed on a copy, since a colleague who is in the way may drift out of it.
+pub fn Speech.drifts_to_come(
+  self,
+  councilors: [Councilor],
+  now: Tick,
+  until: Tick,
+) -> List<Direction?> {
+  var later = copy councilors
+  for delay in drift_ticks {
+    if now < @began + delay <= until { @sway(edit later, @began + delay) }
+  }
+
+  List.filled_by(councilors.size, seat => {
+    if later[seat].ideal == councilors[seat].ideal { none } else { @pull(councilors, seat) }
+  })
 }
