@@ -40,6 +40,16 @@ test "the rival's aim is marked" {
   expect drawn(meeting)[16].contains("C→><@@")
 }
 
+test "the rival's aim stays marked when a councilor or the proposal is on it" {
+  var meeting = meeting_with(9, 20)
+  meeting.tick(none)
+  expect meeting.rival.aim == cheapest(8) and drawn(meeting)[16].contains("C<@@")
+
+  meeting = meeting_with(10, 20)
+  meeting.tick(:smaller)
+  expect meeting.rival.aim == cheapest(9) and drawn(meeting)[16].contains("C→>@")
+}
+
 test "cost rises up the page, and size grows to the right" {
   lines = drawn(meeting_with(2, 6))
   for quarter, label in ["£8,500┤", "£6,500┤", "£4,500┤", "£2,500┤", "£500┤"] {
