@@ -209,6 +209,51 @@ test "whenever the vote is called, the arrows are exactly the drifts to come" (
   expect_legend(played)
 }
 
+// For each thing that's on this square, the characters by which a player would know it.
+fn signs_on(shed: Shed, meeting: Meeting) -> List<Text> {
+  var signs = List<Text>()
+  if shed == meeting.proposal.shed { signs.push("@") }
+  if shed == meeting.amendment.shed {
+    signs.push("#")
+  } else if shed == meeting.rival.aim {
+    signs.push("><")
+  }
+
+  for seat, councilor in meeting.councilors {
+    if councilor.ideal == shed { signs.push(["Aa", "Bb", "Cc"][seat]) }
+  }
+
+  signs
+}
+
+type Nook = Int where 0 <= it < 4
+
+test "in a crowded corner, nothing on a square is hidden while it has a half to spare" (
+  proposal: (Nook, Nook),
+  amendment: (Nook, Nook),
+  steps: [Direction?; 12],
+) {
+  councilors = [0, 1, 2].map(at => Councilor { ideal: Shed { size: at, cost: at } })
+  var meeting = Meeting(
+    councilors,
+    Shed { size: proposal.0, cost: proposal.1 },
+    Shed { size: amendment.0, cost: amendment.1 },
+    Tactics { standoff: 1, redraft_ticks: 0 },
+    seed,
+  )
+
+  for step in steps {
+    meeting.tick(step)
+    map = cells(meeting)
+    for shed in sheds.all {
+      square = map[16 - shed.cost][2 * shed.size..2 * shed.size + 2]
+      signs = signs_on(shed, meeting)
+      expect signs.count(sign => square.any(char => sign.char_list().has(char)))
+        == min(signs.size, 2)
+    }
+  }
+}
+
 test "the ground and each councilor wear the color of their side" {
   frame = frame_of(meeting_with(2, 6))
   expect style_of(frame, "· ") == palette.ground(:proposal)
