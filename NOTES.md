@@ -25,6 +25,8 @@
   turn. A later key along the same axis takes the earlier one's place in the line, so neither axis
   can shut the other out. A pause drops those that are waiting.
 - The two motions can share a square, which is a tie for everyone.
+- A square shows two things at most: a councilor first, then the proposal, the amendment and the
+  aim. A councilor who shares one has no arrow or sign. The panel beside the map names all the sheds.
 - A vote that has been called can't be withdrawn. Speeches and the rival carry on until the count.
 - A speech lands after four seconds, and moves half of its listeners, rounded down, by up to three
   squares. They stop at the edge of the map, and never share a square with a colleague.

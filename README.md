@@ -23,6 +23,7 @@ It needs a terminal of at least 80 by 24, and can be played without color.
 | `##` and `><` | The amendment, and where it's heading |
 | `A+`, `b-`, `c?` | Councilors who are for you, against you and undecided. A capital is a supporter. |
 | `D→` | A councilor who will drift that way when the speech lands |
+| `A@`, `b<`, `#@` | Two things on one square, with a half each |
 
 Hardly any shed is safe from every amendment, so sitting in the middle seldom works. The rival
 commits to its `><`, and then stops there to redraft. Move to where you'll beat it, and time your

@@ -18,10 +18,10 @@ pub fn draw(edit frame: Frame, meeting: Meeting) {
   aim = meeting.rival.aim
   frame.put(column_of(aim), row_of(aim), "><", palette.aim)
 
-  // A motion fills its square. On a shared square, the councilor keeps the left half.
+  // Where two things share a square, each has a half. A councilor always keeps the left one.
   (proposal, amendment) = (meeting.proposal.shed, meeting.amendment.shed)
   frame.put(column_of(amendment), row_of(amendment), "##", palette.amendment)
-  if proposal == amendment {
+  if proposal == amendment or proposal == aim {
     frame.put(column_of(proposal) + 1, row_of(proposal), "@", palette.proposal)
   } else {
     frame.put(column_of(proposal), row_of(proposal), "@@", palette.proposal)
@@ -33,7 +33,7 @@ pub fn draw(edit frame: Frame, meeting: Meeting) {
 fn draw_councilor(edit frame: Frame, meeting: Meeting, seat: Seat, drift: Direction?) {
   Councilor { ideal, side } = meeting.councilors[seat]
   var badge = initial(seat, side)
-  if ideal != meeting.proposal.shed and ideal != meeting.amendment.shed {
+  if not [meeting.proposal.shed, meeting.amendment.shed, meeting.rival.aim].has(ideal) {
     badge.add(if drift is some(direction) { arrow(direction) } else { mark(side) })
   }
 

@@ -159,6 +159,7 @@ fn legend_for(shed: Shed, meeting: Meeting, arrows: Map<Seat, Text>) -> Text {
     letter = letters[seat..seat + 1]
     if shed == proposal { return "{letter}@" }
     if shed == amendment { return "{letter}#" }
+    if shed == meeting.rival.aim { return "{letter}<" }
     if arrows.get(seat) is some(way) { return "{letter}{way}" }
     return match side {
       :proposal => "{letter}+"
@@ -168,7 +169,7 @@ fn legend_for(shed: Shed, meeting: Meeting, arrows: Map<Seat, Text>) -> Text {
   }
 
   if shed == proposal {
-    return if shed == amendment { "#@" } else { "@@" }
+    return if shed == amendment { "#@" } else if shed == meeting.rival.aim { ">@" } else { "@@" }
   }
 
   if shed == amendment { return "##" }
