@@ -50,8 +50,12 @@ For every meeting, however it's played:
   colleague holds it just before or after. Nobody else moves, and no two councilors share a square.
 - The meeting's record gains every change of side, once and with its tick, and nothing else. No
   entry is lost or altered.
-- A win moves the shed on by one committee, and a defeat repeats the same one. Only a win at the
-  last builds the shed.
+- Going on from a count leads to the minutes. From there, a win moves the shed on by one committee,
+  and a defeat repeats the same one. Only a win at the last builds the shed.
+- A pause leaves the meeting as it is, and resuming goes back to it. The game changes a meeting only
+  by playing its next tick, or by passing on your call of the vote.
+- A steering key joins the line of waiting steps, or takes the place of the one along its axis. A
+  step leaves the line only when its turn comes, or when you go on to another screen.
 
 For what you read, the proofs go as far as the words and colors that are handed to the screen:
 - The minutes are in order of time. They have one entry for each desertion, with the councilor's
@@ -68,10 +72,11 @@ For what you read, the proofs go as far as the words and colors that are handed 
 - **That all of this reaches the screen.** Whole meetings of all five committees are drawn. The
   minute book is compared with a clerk's own notes, each square of the map with its legend, and the
   figures with the meeting. One test plays a whole game by its keys.
+- **Who has an arrow.** The arrows on the map are compared with the drifts that follow.
 - **The rest of the wording:** the councilors' names, how a tick is written as a time, the other
   entries in the minutes, the seconds and the bar of the countdown, the briefing and the ending.
-- **The keys and the clock:** what each key does, which steps are kept waiting, that a tick is a
-  twentieth of a second, and that a pause or a small terminal stops it.
+- **The keys and the clock:** what each key does, that a tick is a twentieth of a second, and that a
+  pause or a small terminal stops it.
 - **How well the rival plays.** Its search is proved to find the best shed by its own count of the
   votes. That count, and how long it redrafts, are only tested. Simulated players check that dodging
   usually wins and that standing still usually loses.

@@ -33,6 +33,7 @@ pub type App {
 
 pub fn App.new(seed: Int) -> App {
   claim result.screen is :briefing and result.stage == 0 and result.defeats == 0
+  claim result.meeting.now == 0 and result.meeting.call is none
 
   var rng = random.new(seed)
   meeting = agenda.stages[0].open_meeting(edit rng)
@@ -60,7 +61,21 @@ pub fn App.steer(edit self, direction: Direction) {
   }
 }
 
+// The game may do just these two things to a meeting, so a meeting's own claims hold in the game.
+spec fn after_call(before: Meeting) -> Meeting {
+  var after = copy before
+  after.call_vote()
+  after
+}
+
+spec fn after_tick(before: Meeting, step: Direction?) -> Meeting {
+  var after = copy before
+  after.tick(step)
+  after
+}
+
 pub fn App.call_vote(edit self) {
+  claim identical(self, App { ..old self, meeting: after_call(old @meeting) })
   claim @meeting.call
     == (old @meeting.call else meeting.Call { tick: old @meeting.now, caller: :player })
   claim @meeting.now == old @meeting.now
@@ -80,12 +95,15 @@ pub fn App.tick(edit self) {
     identical(@meeting, old @meeting)
   }
 
-  // A step leaves the line when its turn comes, and at no other time.
+  // A step leaves the line for the meeting when its turn comes, and at no other time.
   claim if old @meeting.proposal.cooldown == 0 and old @queued_steps.size > 0 {
     @queued_steps == (old @queued_steps)[1..]
+      and identical(@meeting, after_tick(old @meeting, (old @queued_steps)[0]))
   } else {
-    @queued_steps == old @queued_steps
+    @queued_steps == old @queued_steps and identical(@meeting, after_tick(old @meeting, none))
   }
+
+  claim @screen == if @meeting.verdict is none { old @screen } else { Screen.verdict }
 
   has_step = @meeting.proposal.can_step() and not @queued_steps.is_empty()
   @meeting.tick(if has_step { @queued_steps.remove(0) } else { none })
@@ -93,7 +111,8 @@ pub fn App.tick(edit self) {
 }
 
 pub fn App.pause(edit self) {
-  claim @screen is not :playing and identical(self, App { ..old self, screen: @screen })
+  claim @screen == if old @screen is :playing { Screen.paused } else { old @screen }
+  claim identical(self, App { ..old self, screen: @screen })
 
   if @screen is :playing { @screen = :paused }
 }
@@ -110,11 +129,16 @@ pub fn App.proceed(edit self) {
     }
     :minutes => @screen is :finale and @defeats == old @defeats
     :finale => @screen is :briefing and @stage == 0 and @defeats == 0
-    else => @stage == old @stage and @defeats == old @defeats
+    :verdict => @screen is :minutes and @stage == old @stage and @defeats == old @defeats
+    else => @screen is :playing and @stage == old @stage and @defeats == old @defeats
   }
 
   // A meeting is left as it is until the next one opens.
-  claim if @screen is :briefing { @meeting.now == 0 } else { identical(@meeting, old @meeting) }
+  claim if @screen is :briefing {
+    @meeting.now == 0 and @meeting.call is none
+  } else {
+    identical(@meeting, old @meeting)
+  }
 
   @queued_steps.clear()
   match @screen {
