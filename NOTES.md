@@ -27,6 +27,8 @@
 - The two motions can share a square, which is a tie for everyone.
 - A square shows two things at most: a councilor first, then the proposal, the amendment and the
   aim. A councilor who shares one has no arrow or sign. The panel beside the map names all the sheds.
+- The rival aims at least 6, 5, 4, 4 and 2 squares from the proposal in the five committees, and
+  redrafts for 3.5, 2.5, 1.8, 1.4 and 0.9 seconds. Of equally good aims, it takes the shortest walk.
 - A vote that has been called can't be withdrawn. Speeches and the rival carry on until the count.
 - A speech lands after four seconds, and moves half of its listeners, rounded down, by up to three
   squares. They stop at the edge of the map, and never share a square with a colleague.

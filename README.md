@@ -39,7 +39,10 @@ For every meeting, however it's played:
 - The proposal is carried exactly when more than half of all the seats back it at the count.
 - Both motions stay on the map, and move at most one square in four ticks of the game's clock.
   Whenever that limit and the edge allow, the proposal takes the next step that's waiting, and the
-  amendment steps toward its aim. The rival keeps that aim until it has arrived and redrafted.
+  amendment steps toward its aim.
+- The rival keeps its aim until it has arrived, and has redrafted for its whole time. It then picks
+  the shed that would leave you the fewest votes, of those that aren't too close to yours. How
+  close it may aim, and how long it redrafts, depend on the committee.
 - You can call the vote at any time before the chair does. It's counted exactly 100 ticks later,
   and the meeting doesn't change after it.
 - The rival's move depends only on where the motions and councilors stand, whose side each is on,
@@ -77,9 +80,8 @@ For what you read, the proofs go as far as the words and colors that are handed 
   entries in the minutes, the seconds and the bar of the countdown, the briefing and the ending.
 - **The keys and the clock:** what each key does, that a tick is a twentieth of a second, and that a
   pause or a small terminal stops it.
-- **How well the rival plays.** Its search is proved to find the best shed by its own count of the
-  votes. That count, and how long it redrafts, are only tested. Simulated players check that dodging
-  usually wins and that standing still usually loses.
+- **How hard the game is.** Simulated players check that dodging usually wins and that standing
+  still usually loses. That the rival's list of sheds has every square on it is also only tested.
 
 The proofs are about calls that return. Indexes and arithmetic that the compiler can't show to be
 safe are checked at run time, as is that a new council has room to stand and the rival has a shed to

@@ -130,6 +130,9 @@ pub fn Meeting.tick(edit self, step: Direction?) {
   }
 
   claim if rival.is_committed(old @rival, old @amendment.shed) { @rival.aim == old @rival.aim }
+  claim if old @verdict is none {
+    rival.plans_on(old @rival, @rival, old @councilors, old @proposal.shed, old @amendment.shed)
+  }
 
   claim @councilors.size == old @councilors.size
   claim every seat, councilor in @councilors {
