@@ -55,6 +55,9 @@ pub fn Stage.open_meeting(self, edit rng: random.Rng) -> Meeting {
   claim result.councilors.size == @seats and result.rival.tactics == @tactics
   claim result.now == 0 and result.call is none
 
+  // Nobody has a side beforehand, so nobody can be minuted as deserting at the opening.
+  claim every crossing in result.crossings { crossing.from is :undecided }
+
   councilors = council.convene(@seats, edit rng)
   Meeting(councilors, opening_proposal, opening_amendment, @tactics, rng.next())
 }

@@ -64,6 +64,11 @@ pub fn Meeting.new(
   proved require council.stand_apart(councilors)
 
   claim council.is_true_record(result.crossings, old councilors, result.councilors, 0)
+  claim every seat, councilor in result.councilors {
+    councilor.ideal == (old councilors)[seat].ideal
+      and council.backs_the_nearer(councilor, (old councilors)[seat].side, proposal, amendment)
+  }
+
   claim result.now == 0 and result.call is none
   claim result.proposal.shed == proposal and result.amendment.shed == amendment
 

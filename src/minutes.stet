@@ -81,7 +81,11 @@ pub fn roll_call(meeting: Meeting, seat: Seat) -> Text {
     meeting.crossings.filter(crossing => crossing.seat == seat and crossing.from is :proposal)
   spec remark = result.bytes[4 + name.size..]
   claim match own {
-    [] => remark == "never deserted" or remark == "never persuaded" or remark == "could not decide"
+    [] => match meeting.councilors[seat].side {
+      :proposal => remark == "never deserted"
+      :amendment => remark == "never persuaded"
+      :undecided => remark == "could not decide"
+    }
     [only] => remark == "deserted at {ticks.clock(only.tick)}"
     [.., last] => remark == "deserted {own.size} times, last at {ticks.clock(last.tick)}"
   }
