@@ -3,11 +3,17 @@
 ## Open questions about the spec
 - **What does it mean to survive the countdown?** Here the player has to hold a majority when it
   ends. Losing the majority partway isn't fatal if it's won back in time. The vote can also be
-  called without one, since the spec speaks of a majority that's "within reach".
+  called without one, since the spec speaks of a majority that's "within reach". If a lapse were
+  fatal, the rivals would need retuning: the tests' dodger calls the vote as soon as it's ahead, and
+  loses its majority for a time in 351 of its 360 wins.
 - **Whose side is a councilor on who starts in a tie?** They have no previous side, so here they're
   undecided until the tie breaks. Their seat still counts toward the total.
 - **One amendment, or several?** The spec says both "rival amendments" and "an amendment". Here each
   meeting has one, and the player faces a new rival at each meeting.
+- **May the chair call the vote?** The spec has only the player call it. Here the chair does after a
+  minute, so that every meeting ends. The alternative is a debate with no limit.
+- **Should capital letters work as keys?** Here they don't, so with Caps Lock on, WASD, hjkl, p and q
+  do nothing. The arrows, Space, Enter and Ctrl-C still work.
 
 ## Rules that must always hold
 1. Every councilor backs whichever of my proposal and the amendment is nearer. In a tie, they stay
@@ -36,4 +42,7 @@
   colleague or the count will stop them first.
 - The minutes round a time down to a tenth of a second.
 - A defeat repeats the same committee with a new council, as often as it takes. Nothing is saved.
-- A meeting stands still while the terminal is too small to show it.
+- A meeting stands still while the terminal is too small to show it, or the game is suspended
+  by Ctrl-Z. If the game can't keep up, its clock slows for both sides, and no tick is left out.
+- Without color, an undecided councilor looks like an opponent in the tally, and on the map
+  whenever their `?` is covered. Neither counts for the proposal.

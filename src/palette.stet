@@ -1,5 +1,5 @@
 // The proposal is blue and the amendment is orange, which most color-blind players can tell apart.
-// Nothing is shown by color alone.
+// Who supports the proposal is never shown by color alone.
 import extra/tui { Style }
 import ./council { Side }
 
