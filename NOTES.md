@@ -12,8 +12,8 @@
   meeting has one, and the player faces a new rival at each meeting.
 - **May the chair call the vote?** The spec has only the player call it. Here the chair does after a
   minute, so that every meeting ends. The alternative is a debate with no limit.
-- **Should capital letters work as keys?** Here they don't, so with Caps Lock on, WASD, hjkl, p and q
-  do nothing. The arrows, Space, Enter and Ctrl-C still work.
+- **Should capital letters work as keys?** Here they don't, so with Caps Lock on, WASD, hjkl, p and
+  q do nothing. The arrows, Space, Enter and Ctrl-C still work.
 
 ## Rules that must always hold
 1. Every councilor backs whichever of my proposal and the amendment is nearer. In a tie, they stay
@@ -32,7 +32,7 @@
   can shut the other out. A pause drops those that are waiting.
 - The two motions can share a square, which is a tie for everyone.
 - A square shows two things at most: a councilor first, then the proposal, the amendment and the
-  aim. A councilor who shares one has no arrow or sign. The panel beside the map names all the sheds.
+  aim. A councilor who shares one has no arrow or sign. The side panel gives all three sheds.
 - The rival aims at least 6, 5, 4, 4 and 2 squares from the proposal in the five committees, and
   redrafts for 3.5, 2.5, 1.8, 1.4 and 0.9 seconds. Of equally good aims, it takes the shortest walk.
 - A vote that has been called can't be withdrawn. Speeches and the rival carry on until the count.
