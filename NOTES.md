@@ -1,20 +1,5 @@
 # Notes
 
-## Open questions about the spec
-- **What does it mean to survive the countdown?** Here the player has to hold a majority when it
-  ends. Losing the majority partway isn't fatal if it's won back in time. The vote can also be
-  called without one, since the spec speaks of a majority that's "within reach". If a lapse were
-  fatal, the rivals would need retuning: the tests' dodger calls the vote as soon as it's ahead, and
-  loses its majority for a time in 351 of its 360 wins.
-- **Whose side is a councilor on who starts in a tie?** They have no previous side, so here they're
-  undecided until the tie breaks. Their seat still counts toward the total.
-- **One amendment, or several?** The spec says both "rival amendments" and "an amendment". Here each
-  meeting has one, and the player faces a new rival at each meeting.
-- **May the chair call the vote?** The spec has only the player call it. Here the chair does after a
-  minute, so that every meeting ends. The alternative is a debate with no limit.
-- **Should capital letters work as keys?** Here they don't, so with Caps Lock on, WASD, hjkl, p and
-  q do nothing. The arrows, Space, Enter and Ctrl-C still work.
-
 ## Rules that must always hold
 1. Every councilor backs whichever of my proposal and the amendment is nearer. In a tie, they stay
    on the side that they were on.
@@ -24,8 +9,18 @@
 5. Once the vote is called, the count comes after the whole countdown, no sooner and no later, and
    nothing changes after it.
 6. The minutes name everyone who deserted me, with the time, and nobody who didn't.
+7. Caps Lock makes no difference to the game.
+8. However I mix my keys, my proposal moves five squares a second at most.
+9. I can steer from the opening of a meeting until its count, unless it's paused or the terminal is
+   too small to show it.
 
 ## Other rules
+- Only the count decides. A majority may be lost during the countdown and won back, and the vote may
+  be called without one.
+- A councilor who starts in a tie is undecided until it breaks, and their seat counts toward the
+  total.
+- A meeting has one amendment.
+- The chair calls the vote after a minute.
 - Nearness is straight-line distance in squares. A square is 2 bicycles wide and £500 tall.
 - The speed limit is five squares a second, with no diagonal steps. Keys that come faster wait their
   turn. A later key along the same axis takes the earlier one's place in the line, so neither axis
@@ -43,6 +38,7 @@
 - The minutes round a time down to a tenth of a second.
 - A defeat repeats the same committee with a new council, as often as it takes. Nothing is saved.
 - A meeting stands still while the terminal is too small to show it, or the game is suspended
-  by Ctrl-Z. If the game can't keep up, its clock slows for both sides, and no tick is left out.
+  by Ctrl-Z. If the game can't keep up, as under a flood of keys that nobody could type, its clock
+  slows for both sides, and no tick is left out.
 - Without color, an undecided councilor looks like an opponent in the tally, and on the map
   whenever their `?` is covered. Neither counts for the proposal.
