@@ -17,6 +17,9 @@ It needs a terminal of at least 80 by 24, and can be played without color.
 | Enter | Go on to the next screen, or resume |
 | p, q | Pause, quit |
 
+Caps Lock makes no difference. W, A, S, D, H, J, K, L, P and Q do just what their small letters do,
+and mixing the two gains no speed and no extra step. Other capitals do nothing.
+
 | On the map | What it is |
 |-|-|
 | `@@` | Your proposal. The dotted ground is nearer to it, and `=` marks a tie. |

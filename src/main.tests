@@ -19,6 +19,16 @@ test "q quits, and the terminal is put back" {
   expect Stdout.out.contains("BICYCLE")
 }
 
+test "a capital Q quits from a terminal that's too small" {
+  run_as_written()
+  Env.arguments = ["--seed", "7"]
+  Terminal.columns = 40
+  Terminal.rows = 10
+  Stdin.after(1s, "Q")
+  expect main() == 0 and Terminal.mode is :normal
+  expect Stdout.out.contains("Enlarge")
+}
+
 test "Ctrl-C isn't a success" {
   run_as_written()
   Stdin.after(1s, "\x03")

@@ -21,9 +21,14 @@ table keys_for(direction: Direction) -> [Key; 3] {
   :dearer  => [:up, :char('w'), :char('k')]
 }
 
+// A capital and its small letter are one key, so that Caps Lock makes no difference.
+fn is_pressed(key: Key) -> Bool {
+  ui.is_pressed(key) or (key is :char(letter) and ui.is_pressed(:char(letter.upper_ascii())))
+}
+
 // This runs several times for each key or tick, so the state only changes inside a handler.
 pub fn show(edit app: App) {
-  if ui.is_pressed(:char('q')) { ui.quit() }
+  if is_pressed(:char('q')) { ui.quit() }
 
   ui.with_size((columns, rows) => {
     if columns < page_columns or rows < page_rows {
@@ -41,7 +46,7 @@ pub fn show(edit app: App) {
 }
 
 fn page(edit app: App) {
-  if app.screen is :playing { play(edit app) } else if ui.is_pressed(:enter) { app.proceed() }
+  if app.screen is :playing { play(edit app) } else if is_pressed(:enter) { app.proceed() }
 
   title(agenda.stages[app.stage])
   match app.screen {
@@ -68,12 +73,12 @@ fn title(stage: agenda.Stage) {
 fn play(edit app: App) {
   for direction in Direction.all {
     for key in keys_for(direction) {
-      if ui.is_pressed(key) { app.steer(direction) }
+      if is_pressed(key) { app.steer(direction) }
     }
   }
 
-  if ui.is_pressed(:char(' ')) { app.call_vote() }
-  if ui.is_pressed(:char('p')) { app.pause() }
+  if is_pressed(:char(' ')) { app.call_vote() }
+  if is_pressed(:char('p')) { app.pause() }
   if ui.every("tick", ticks.length) { app.tick() }
 }
 

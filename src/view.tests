@@ -8,7 +8,7 @@ const down = "\x1b[B"
 
 type Game { app: App, session: ui.Session }
 
-fn Game.new() -> Game { Game { app: App(1), session: ui.Session.new((80, 24)) } }
+fn Game.new(seed: Int = 1) -> Game { Game { app: App(seed), session: ui.Session.new((80, 24)) } }
 
 fn Game.screen(edit self) -> Text {
   frame = @session.render((edit provider) => with ui.View = edit provider { show(edit @app) })
@@ -28,8 +28,8 @@ fn Game.wait(edit self, duration: Duration) {
   }
 }
 
-fn in_debate() -> Game {
-  var game = Game()
+fn in_debate(seed: Int = 1) -> Game {
+  var game = Game(seed)
   game.press("\r")
   game
 }
@@ -56,6 +56,44 @@ test "arrows, WASD and hjkl all steer" {
     game.wait(200ms)
     expect game.screen().contains("@@ {shed}")
   }
+}
+
+test "WASD and hjkl steer as capitals too" {
+  var game = in_debate(seed: 7)
+  for (key, shed) in [
+    ("A", "46 bikes, £8,000"),
+    ("S", "46 bikes, £7,500"),
+    ("H", "44 bikes, £7,500"),
+    ("J", "44 bikes, £7,000"),
+    ("D", "46 bikes, £7,000"),
+    ("W", "46 bikes, £7,500"),
+    ("L", "48 bikes, £7,500"),
+    ("K", "48 bikes, £8,000"),
+  ] {
+    game.press(key)
+    game.wait(500ms)
+    expect game.screen().contains("@@ {shed}")
+  }
+}
+
+// Where the proposal comes to rest after two seconds of these keys by turns, at 30 keys a second.
+fn shed_after_alternating(keys: [Str; 2]) -> Shed {
+  var game = in_debate(seed: 7)
+  for turn in 0..60 {
+    game.press(keys[turn % 2])
+    game.session.advance(1s / 30)
+  }
+
+  game.wait(1s)
+  game.app.meeting.proposal.shed
+}
+
+test "mixing a capital with its small letter gains no speed and no extra step" {
+  small_only = shed_after_alternating(["a", "a"])
+  expect shed_after_alternating(["a", "A"]) == small_only
+
+  // That's ten steps in the two seconds, and then the one that was waiting.
+  expect small_only == Shed { size: 23 - 11, cost: 15 }
 }
 
 test "a burst of keys makes one step along each axis" {
@@ -111,6 +149,22 @@ test "a pause stops the clock and ignores the controls" {
   expect game.app.meeting.proposal.shed == Shed { size: 23, cost: 15 }
 }
 
+test "a capital P pauses, and other capitals neither steer nor resume" {
+  var game = in_debate(seed: 7)
+  game.wait(1s)
+  before = game.screen()
+  game.press("P")
+  expect game.screen().contains("PAUSED")
+
+  game.press("AX")
+  game.wait(2s)
+  expect game.screen().contains("PAUSED")
+  game.press("\r")
+  expect game.screen() == before
+  game.wait(1s)
+  expect game.app.meeting.now == 40 and game.screen().contains("@@ 48 bikes, £8,000")
+}
+
 test "the vote can be called at any time, and a pause during the countdown takes nothing from it" {
   var game = in_debate()
   game.wait(each(0s, 30s, 59950ms))
@@ -141,7 +195,7 @@ test "the meeting waits while the terminal is too small" {
 test "a terminal of any size can be drawn on, and quit" (columns: u8, rows: u8) {
   var game = in_debate()
   game.session.resize((Int(columns), Int(rows)))
-  game.press("q")
+  game.press(each("q", "Q"))
   expect game.session.has_quit()
 }
 
