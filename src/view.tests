@@ -1,6 +1,8 @@
 // A Session runs the view with no terminal.
+import ./app { Screen }
 import ./dodging { refuge }
 import ./minutes
+import ./motion
 import ./sheds { Shed }
 
 const left = "\x1b[D"
@@ -298,5 +300,73 @@ test "whatever keys are pressed, nothing on the page is cut short" (choices: [u8
     game.session.send_event(events[choice % events.size])
     game.wait(250ms)
     expect not game.screen().contains("…")
+  }
+}
+
+// The first time that a player who dodges, and pauses if need be, comes to this screen.
+fn game_on(screen: Screen) -> Game {
+  var game = Game(7)
+  edit app = game.app
+  while app.screen != screen {
+    if app.screen is not :playing {
+      app.proceed()
+    } else if screen is :paused {
+      app.pause()
+    } else {
+      step = app.meeting.proposal.shed.direction_to(refuge(app.meeting))
+      if step is some(direction) { app.steer(direction) } else { app.call_vote() }
+      for _ in 0..motion.ticks_per_step { app.tick() }
+    }
+  }
+
+  game
+}
+
+// What's on the screen a moment after these keys, and whether the game has quit.
+fn outcome(start: App, size: (Int, Int), keys: Str) -> (Text, Bool) {
+  var game = Game { app: start, session: ui.Session.new(size) }
+  game.press(keys)
+  game.session.resize((80, 24))
+  _ = game.screen()
+  game.wait(50ms)
+  (game.screen(), game.session.has_quit())
+}
+
+test "on every screen, ten capitals match their small letters, and the rest do nothing" {
+  start = game_on(each(Screen.all)).app
+  size = each((80, 24), (40, 10))
+  untouched = outcome(start, size, "")
+  for capital in "ABCDEFGHIJKLMNOPQRSTUVWXYZ".chars {
+    key = "{capital}"
+    after = outcome(start, size, key)
+    expect after == outcome(start, size, key.lower_ascii())
+    if not "WASDHJKLPQ".contains(key) { expect after == untouched }
+  }
+}
+
+const mixed_keys: List<Text> = [left, down, "\x1b[C", "\x1b[A", "p\r", "P\r", " "]
+  + "wasdhjklWASDHJKL".char_list().map(key => "{key}")
+
+type MixedKey = Int where 0 <= it < mixed_keys.size
+
+test "however keys are mixed, the proposal moves one square in a fifth of a second at most" (
+  bursts: [[MixedKey?; 3]; 40],
+) {
+  set_time_limit(120s)
+  var game = in_debate(), since_step = 200ms
+  for burst in bursts {
+    from = game.app.meeting.proposal.shed
+    for key in burst {
+      if key is some(place) { game.session.send_keys(mixed_keys[place]) }
+    }
+
+    game.session.advance(25ms)
+    since_step += 25ms
+    _ = game.screen()
+    squares = from.steps_to(game.app.meeting.proposal.shed)
+    if squares > 0 {
+      expect squares == 1 and since_step >= 200ms
+      since_step = 0s
+    }
   }
 }
