@@ -183,6 +183,36 @@ test "the vote can be called at any time, and a pause during the countdown takes
   expect game.screen().contains(" of 5 seats.")
 }
 
+test "the player can steer after the chair has called the vote" {
+  var game = in_debate(seed: 7)
+  game.wait(61s)
+  expect game.app.meeting.call?.caller == :chair
+  game.press(left)
+  game.wait(3950ms)
+  expect game.screen().contains("@@ 46 bikes, £8,000") and game.screen().contains("VOTE IN 1")
+  game.wait(50ms)
+  expect game.screen().contains("1:05.0 Motion")
+}
+
+// Between them, the four delays try a key before every tick, from the first to the last.
+test "the player can steer from the opening until the count, whoever calls the vote" {
+  set_time_limit(120s)
+  var game = in_debate()
+  is_called_by_player = each(false, true)
+  game.wait(each(0ms, 50ms, 100ms, 150ms))
+  while game.app.screen is :playing {
+    if is_called_by_player and game.app.meeting.now >= 20 { game.press(" ") }
+
+    (key, size) = if game.app.meeting.proposal.shed.size == 23 { (left, 22) } else { ("D", 23) }
+    game.press(key)
+    game.wait(50ms)
+    expect game.app.meeting.proposal.shed == Shed { size, cost: 15 }
+    game.wait(150ms)
+  }
+
+  expect game.app.meeting.call?.caller == if is_called_by_player { :player } else { :chair }
+}
+
 test "the meeting waits while the terminal is too small" {
   var game = in_debate()
   game.session.resize(each((79, 24), (80, 23)))
