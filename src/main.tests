@@ -2,6 +2,8 @@
 import sockets { FakeSignals }
 import system { FakeEnv, FakeLog, FakeStdin, FakeStdout }
 import unix { FakeTerminal }
+import extra/tui
+import ./sheds
 
 with Env = FakeEnv.new(),
   Log = FakeLog.new(),
@@ -66,4 +68,42 @@ test "the same seed brings the same meeting, and another seed doesn't" {
   run_as_written()
   first = opening_with("7")
   expect opening_with("7") == first and opening_with("8") != first
+}
+
+// Runs the game, which has to end with exit code 0, and returns the last screen that it showed.
+fn last_screen() -> Text {
+  leave_full_screen = "\x1b[?1049l"
+  Stdout.out.clear()
+  expect main() == 0 and Terminal.mode is :normal
+
+  var pane = tui.Pane.new(80, 24, 0)
+  _ = pane.push(Stdout.out.cut_bytes(leave_full_screen).0)
+  pane.frame(0).text()
+}
+
+// The cells of the map that hold a councilor's initial. The map lies between the title and the
+// size axis, to the right of the cost axis.
+fn councilor_cells(screen: Str) -> List<(Int, Int)> {
+  var cells = List<(Int, Int)>()
+  for row, line in screen.lines()[1..][..sheds.cost_count] {
+    for column, cell in line.pad_end(80).char_list()[7..][..2 * sheds.size_count] {
+      if cell.lower_ascii() is 'a'..='z' { cells.push((column, row)) }
+    }
+  }
+
+  cells
+}
+
+test "without a seed, each run brings a new council" {
+  run_as_written()
+  var councils = Set<List<(Int, Int)>>()
+  for _ in 0..5 {
+    Stdin.after(1s, "\r")
+    Stdin.after(1100ms, "q")
+    cells = councilor_cells(last_screen())
+    expect cells.size == 5
+    councils.add(cells)
+  }
+
+  expect councils.size == 5
 }
