@@ -3,6 +3,8 @@ import sockets { FakeSignals }
 import system { FakeEnv, FakeLog, FakeStdin, FakeStdout }
 import unix { FakeTerminal }
 import extra/tui
+import ./app { Screen }
+import ./dodging { play_until }
 import ./sheds
 
 with Env = FakeEnv.new(),
@@ -106,4 +108,28 @@ test "without a seed, each run brings a new council" {
   }
 
   expect councils.size == 5
+}
+
+table telltale(screen: Screen) -> Str {
+  :briefing => "Enter open the meeting"
+  :playing  => "Arrows steer"
+  :paused   => "PAUSED"
+  :verdict  => "Enter read the minutes"
+  :minutes  => "Roll call"
+  :finale   => "RESOLVED"
+}
+
+test "q and Q quit from every screen" {
+  run_as_written()
+  screen = each(Screen.all)
+  Env.arguments = ["--seed", "7"]
+  var rehearsal = App(7), time = 1s
+  for keystroke in play_until(edit rehearsal, screen) {
+    Stdin.after(time, keystroke.key)
+    time += keystroke.delay
+  }
+
+  Stdin.after(time, each("q", "Q"))
+  Stdin.after(time + 1s, "\x03")  // If the game ignores the key, this ends it with another code.
+  expect last_screen().contains(telltale(screen))
 }

@@ -1,8 +1,7 @@
 // A Session runs the view with no terminal.
 import ./app { Screen }
-import ./dodging { refuge }
+import ./dodging { play_until, refuge }
 import ./minutes
-import ./motion
 import ./sheds { Shed }
 
 const left = "\x1b[D"
@@ -333,25 +332,6 @@ test "whatever keys are pressed, nothing on the page is cut short" (choices: [u8
   }
 }
 
-// The first time that a player who dodges, and pauses if need be, comes to this screen.
-fn game_on(screen: Screen) -> Game {
-  var game = Game(7)
-  edit app = game.app
-  while app.screen != screen {
-    if app.screen is not :playing {
-      app.proceed()
-    } else if screen is :paused {
-      app.pause()
-    } else {
-      step = app.meeting.proposal.shed.direction_to(refuge(app.meeting))
-      if step is some(direction) { app.steer(direction) } else { app.call_vote() }
-      for _ in 0..motion.ticks_per_step { app.tick() }
-    }
-  }
-
-  game
-}
-
 // What's on the screen a moment after these keys, and whether the game has quit.
 fn outcome(start: App, size: (Int, Int), keys: Str) -> (Text, Bool) {
   var game = Game { app: start, session: ui.Session.new(size) }
@@ -363,7 +343,8 @@ fn outcome(start: App, size: (Int, Int), keys: Str) -> (Text, Bool) {
 }
 
 test "on every screen, ten capitals match their small letters, and the rest do nothing" {
-  start = game_on(each(Screen.all)).app
+  var start = App(7)
+  _ = play_until(edit start, each(Screen.all))
   size = each((80, 24), (40, 10))
   untouched = outcome(start, size, "")
   for capital in "ABCDEFGHIJKLMNOPQRSTUVWXYZ".chars {
