@@ -82,7 +82,11 @@ For what you read, the proofs go as far as the words and colors that are handed 
 - **The rest of the wording:** the councilors' names, how a tick is written as a time, the other
   entries in the minutes, the seconds and the bar of the countdown, the briefing and the ending.
 - **The keys and the clock:** what each key does, that a tick is a twentieth of a second, and that a
-  pause or a small terminal stops it.
+  pause or a small terminal stops it. Also that Caps Lock makes no difference, that no mix of keys
+  beats five squares a second, that you can steer until the count whoever called the vote, and that
+  q quits from every screen.
+- **The seed:** that the same one brings the same meeting, and that each run without one brings a
+  new council.
 - **How hard the game is.** Simulated players check that dodging usually wins and that standing
   still usually loses. That the rival's list of sheds has every square on it is also only tested.
 
