@@ -1,5 +1,11 @@
 # Notes
 
+## Open questions
+- Is my speech spent if it's due on the very tick of the count? For now it is. It begins, as a
+  councilor's does on that tick, and the count cuts it short at once.
+- Should f be offered when the count will come before the next speech? For now it is. The request is
+  taken, I'm shown as next to speak, and it lapses unspent.
+
 ## Rules that must always hold
 1. Every councilor backs whichever of my proposal and the amendment is nearer. In a tie, they stay
    on the side that they were on.
@@ -13,6 +19,11 @@
 8. However I mix my keys, my proposal moves five squares a second at most.
 9. I can steer from the opening of a meeting until its count, unless it's paused or the terminal is
    too small to show it.
+10. My score is exactly the sum of what each committee earned at its winning count, and that is what
+    "Worth" showed at the count.
+11. I never make more than two speeches to one committee, however often it meets.
+12. My speech moves only those whom it swayed, and each drift takes them one step nearer the club's
+    shed.
 
 ## Other rules
 - Only the count decides. A majority may be lost during the countdown and won back, and the vote may
@@ -26,13 +37,31 @@
   turn. A later key along the same axis takes the earlier one's place in the line, so neither axis
   can shut the other out. A pause drops those that are waiting.
 - The two motions can share a square, which is a tie for everyone.
-- A square shows two things at most: a councilor first, then the proposal, the amendment and the
-  aim. A councilor who shares one has no arrow or sign. The side panel gives all three sheds.
+- A square shows two things at most: a councilor first, then the proposal, the amendment, the aim
+  and the club's shed. An aim that the amendment has reached takes no room. A councilor who shares a
+  square has no arrow or sign. The side panel gives all four sheds.
 - The rival aims at least 6, 5, 4, 4 and 2 squares from the proposal in the five committees, and
   redrafts for 3.5, 2.5, 1.8, 1.4 and 0.9 seconds. Of equally good aims, it takes the shortest walk.
 - A vote that has been called can't be withdrawn. Speeches and the rival carry on until the count.
-- A speech lands after four seconds, and moves half of its listeners, rounded down, by up to three
-  squares. They stop at the edge of the map, and never share a square with a colleague.
+- A speech lands after four seconds, and moves those whom it swayed by up to three squares. They
+  stop at the edge of the map, and never share a square with a colleague. A councilor's speech sways
+  half of its listeners, rounded down.
+- My speech sways half of all the councilors, rounded down: those nearest my proposal as I begin, on
+  whichever side. A tie goes to the earlier name. They drift toward the club's shed, the nearest to
+  me first, along the axis with farther to go (size, if equal), and stop on reaching it.
+- A speech of mine is spent when it begins, even if the count cuts it short. A request for the floor
+  survives a pause, and lapses unspent at the count. During a pause, with a request waiting or with
+  no speech left, f does nothing.
+- The club's shed is drawn from the seed, 8 to 12 steps from 26 bikes, £4,500, and afresh on playing
+  again, so it may come up twice running. The rival takes no account of it.
+- `--club` takes any square, written in plain digits with one comma, as in `40,3000`.
+- The club's shed makes no difference to a seed's councils or, until I speak, to its speeches.
+- A committee that carries earns 100 points, less 5 for each step from the club's shed and 10 for
+  each defeat in that committee, and never below 0. They join the score at the count. A defeat comes
+  off "Worth" from the next meeting.
+- The next committee opens with my proposal at the shed just carried. After a defeat, it opens where
+  the lost meeting opened. Playing again starts everything over.
+- The club makes me its life president from 400 points, and sends a card from 250.
 - An arrow shows a councilor's next drift in the current speech. There's none if the edge, a
   colleague or the count will stop them first.
 - The minutes round a time down to a tenth of a second.
