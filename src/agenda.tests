@@ -1,5 +1,6 @@
 // Simple players try each stage, to check that the game rewards dodging.
 import ./dodging { refuge }
+import ./watching { opened }
 
 type Player =
   | hasty   // calls the vote at once, and never moves
@@ -10,7 +11,7 @@ const ticks_between_looks = 12
 const ticks_between_keys = 6
 
 fn play(stage: Stage, player: Player, seed: Int) -> Meeting {
-  var rng = random.new(seed), played = stage.open_meeting(edit rng)
+  var played = opened(stage, seed)
   var goal = if player is :camper { opening_amendment } else { opening_proposal }
   while played.verdict is none {
     here = played.proposal.shed

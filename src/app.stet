@@ -1,9 +1,10 @@
 // The game around a meeting: how far the shed has got, which screen is up, and the keys that wait.
 import random
 import ./agenda { StageNumber }
+import ./club { Club }
 import ./meeting { Meeting }
 import ./motion
-import ./sheds { Direction }
+import ./sheds { Direction, Shed }
 
 pub type Screen = briefing | playing | paused | verdict | minutes | finale
 
@@ -14,6 +15,7 @@ pub type App {
   pub readonly meeting: Meeting,
   // Keys can arrive faster than the speed limit, so they wait here.
   queued_steps: List<Direction> = [],
+  club: Club,
   rng: random.Rng,
 }
   claim @meeting.councilors.size == agenda.stages[@stage].seats
@@ -35,9 +37,9 @@ pub fn App.new(seed: Int) -> App {
   claim result.screen is :briefing and result.stage == 0 and result.defeats == 0
   claim result.meeting.now == 0 and result.meeting.call is none
 
-  var rng = random.new(seed)
-  meeting = agenda.stages[0].open_meeting(edit rng)
-  App { meeting, rng }
+  var rng = random.new(seed), club = Club(seed)
+  meeting = agenda.stages[0].open_meeting(club.choose_shed(), edit rng)
+  App { meeting, club, rng }
 }
 
 pub fn App.is_carried(self) -> Bool { @meeting.verdict == :carried }
@@ -140,28 +142,32 @@ pub fn App.proceed(edit self) {
     identical(@meeting, old @meeting)
   }
 
+  // The club wants one shed for the whole game.
+  claim if old @screen is not :finale { @meeting.club_shed == old @meeting.club_shed }
+
   @queued_steps.clear()
   match @screen {
     :briefing | :playing | :paused => @screen = :playing
     :verdict => @screen = :minutes
     :minutes if not @is_carried() => {
       @defeats += 1
-      @brief(@stage)
+      @brief(@stage, @meeting.club_shed)
     }
     :minutes => if StageNumber.of(@stage + 1) is some(next) {
-      @brief(next)
+      @brief(next, @meeting.club_shed)
     } else {
       @screen = :finale
     }
     :finale => {
       @defeats = 0
-      @brief(0)
+      club_shed = @club.choose_shed()
+      @brief(0, club_shed)
     }
   }
 }
 
-fn App.brief(edit self, stage: StageNumber) {
+fn App.brief(edit self, stage: StageNumber, club_shed: Shed) {
   @stage = stage
-  @meeting = agenda.stages[stage].open_meeting(edit @rng)
+  @meeting = agenda.stages[stage].open_meeting(club_shed, edit @rng)
   @screen = :briefing
 }

@@ -1,3 +1,4 @@
+import ./council
 import ./dodging { refuge }
 import ./sheds { Shed }
 
@@ -36,6 +37,63 @@ test "a win moves on a stage, and a defeat repeats it with a new council" {
 test "a seed decides the council" {
   expect App(5).meeting.councilors == App(5).meeting.councilors
   expect App(5).meeting.councilors != App(6).meeting.councilors
+}
+
+// Where the councilors stand as the meeting opens, and its first three speeches.
+fn App.preview(self) -> (List<(Int, Int)>, List<Text>) {
+  var later = copy @meeting, speeches = List<Text>()
+  for _ in 0..3 {
+    speeches.push(
+      "{council.names[later.speech.speaker]} {later.speech.swayed} {later.speech.words}"
+    )
+    for _ in 0..110 { later.tick(none) }
+  }
+
+  (@meeting.councilors.map(councilor => (councilor.ideal.size, councilor.ideal.cost)), speeches)
+}
+
+test "a seed brings the councils and speeches that it did before there was a club" {
+  var app = App(7)
+  expect app.preview()
+    == (
+      [(22, 11), (10, 16), (8, 5), (20, 5), (9, 11)],
+      [
+        "Cobb [1, 0] It was my late spaniel's dearest wish.",
+        "Birch [0, 3] Anything but thatch would be vandalism.",
+        "Abbott [4, 3] We are still paying for the Jubilee bench.",
+      ],
+    )
+
+  expect not app.attend(dodges: false) and app.attend(dodges: true)
+  expect app.preview()
+    == (
+      [(20, 4), (9, 15), (1, 2), (17, 5), (9, 12), (3, 0), (23, 3)],
+      [
+        "Abbott [4, 3, 5] It was my late spaniel's dearest wish.",
+        "Cobb [0, 6, 4] My nephew could do it with pallets.",
+        "Desai [6, 0, 2] And where is the vicar to put his tandem?",
+      ],
+    )
+}
+
+// Plays until the next game's first briefing, and returns the shed that the club wanted throughout.
+fn App.play_through(edit self) -> Shed {
+  wanted = @meeting.club_shed
+  expect not @attend(dodges: false)
+  while @screen is not :finale {
+    expect @meeting.club_shed == wanted
+    _ = @attend(dodges: true)
+  }
+
+  @proceed()
+  wanted
+}
+
+test "the club wants one shed for a whole game, and draws afresh for the next" {
+  var app = App(7), again = App(7)
+  wanted = List.filled_by(3, _ => app.play_through())
+  expect Set.of(wanted).size == 3
+  expect List.filled_by(3, _ => again.play_through()) == wanted
 }
 
 test "five wins build the shed, and then the game starts over" {

@@ -4,14 +4,15 @@ import extra/tui { Run, Style }
 import ./agenda { StageNumber }
 import ./council
 import ./palette
+import ./sheds { Shed }
 
-pub fn show(current: StageNumber) {
+pub fn show(current: StageNumber, club_shed: Shed) {
   ui.column(height: :fill, gap: 1, padding: (4, 1), () => {
     ui.column(() => progress(current))
 
     stage = agenda.stages[current]
     ui.label("Opposing you is {stage.rival}, {stage.reputation}.", style: palette.heading)
-    ui.column(() => legend())
+    ui.column(() => legend(club_shed))
     ui.text(
       "Councilors back whichever shed is nearer. Watch the ><, and go where most of them will be "
         + "nearer to you. Space calls the vote, which is counted five seconds later. The amendment "
@@ -29,13 +30,14 @@ fn progress(current: StageNumber) {
   }
 }
 
-fn legend() {
+fn legend(club_shed: Shed) {
   explain("@@", palette.proposal, "Your proposal. Steer it with the arrows, WASD or hjkl.")
   explain("##", palette.amendment, "The amendment, which is no faster than you are.")
   explain("><", palette.aim, "Where the amendment is heading. It stops there to redraft.")
   explain("A+", palette.badge(:proposal), "A supporter. The dotted ground is nearer to you.")
   explain("b-", palette.badge(:amendment), "An opponent. In a tie, nobody changes sides.")
   explain("C→", palette.badge(:proposal), "Swayed by the speech, and about to drift that way.")
+  explain("()", palette.club, "The Cycling Club wants {club_shed.description()}.")
 }
 
 fn explain(symbol: Str, style: Style, meaning: Str) {

@@ -20,7 +20,7 @@ pub fn show(meeting: Meeting) {
   ui.row(height: :fixed(chart.rows), gap: 1, () => {
     ui.canvas(width: :fixed(chart.columns), (edit frame) => chart.draw(edit frame, meeting))
     ui.column(width: :fill, gap: 1, () => {
-      ui.column(() => motions(meeting))
+      ui.column(() => shed_lines(meeting))
       ui.column(() => tally(meeting.councilors))
       ui.column(() => minute_book.show_latest(meeting))
     })
@@ -31,20 +31,21 @@ pub fn show(meeting: Meeting) {
   status_line(meeting)
 }
 
-fn motions(meeting: Meeting) {
-  motion_line("@@", palette.proposal, meeting.proposal.shed)
-  motion_line("##", palette.amendment, meeting.amendment.shed)
+fn shed_lines(meeting: Meeting) {
+  shed_line("@@", palette.proposal, meeting.proposal.shed)
+  shed_line("##", palette.amendment, meeting.amendment.shed)
   if meeting.amendment.shed == meeting.rival.aim {
     fuse = "•".repeat(meeting.rival.redraft_ticks_left.ceil_div(ticks.per_second / 2))
     ui.label("   redrafting {fuse}", style: palette.muted)
   } else {
-    motion_line("><", palette.aim, meeting.rival.aim)
+    shed_line("><", palette.aim, meeting.rival.aim)
   }
+
+  shed_line("()", palette.club, meeting.club_shed)
 }
 
-fn motion_line(symbol: Str, style: Style, shed: Shed) {
-  description = " {shed.bicycles()} bikes, £{shed.pounds().with_commas()}"
-  ui.styled_text([Run { text: symbol, style }, Run { text: description }])
+fn shed_line(symbol: Str, style: Style, shed: Shed) {
+  ui.styled_text([Run { text: symbol, style }, Run { text: " {shed.description()}" }])
 }
 
 fn tally_heading(councilors: [Councilor]) -> Text {

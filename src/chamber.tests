@@ -1,7 +1,7 @@
 import extra/tui { Frame }
 import ./agenda { stages }
 import ./rival { Tactics }
-import ./watching { opened, style_of, wander }
+import ./watching { club_shed, opened, style_of, wander }
 
 fn drawn(meeting: Meeting) -> Frame {
   var session = ui.Session.new((80, 22))
@@ -30,7 +30,7 @@ fn divided(noes: Size, undecided: Size, ayes: Size, redraft_ticks: Size = 10_000
   })
 
   tactics = Tactics { standoff: 1, redraft_ticks }
-  Meeting(councilors, Shed { size: 8, cost: 8 }, Shed { size: 16, cost: 8 }, tactics, 1)
+  Meeting(councilors, Shed { size: 8, cost: 8 }, Shed { size: 16, cost: 8 }, club_shed, tactics, 1)
 }
 
 test "the figures and the color turn at more than half of the seats" {
@@ -45,7 +45,7 @@ test "the figures and the color turn at more than half of the seats" {
   )
 
   frame = drawn(divided(noes, undecided, ayes))
-  expect sidebar(frame)[4] == heading and sidebar(frame)[5] == benches
+  expect sidebar(frame)[5] == heading and sidebar(frame)[6] == benches
   expect bottom_line(frame) == "{standing.pad_end(24)}The chair calls the vote in 60 s."
   expect style_of(frame, standing) == palette.badge(leader)
 }
@@ -92,9 +92,11 @@ test "all through a meeting, the figures are those of the meeting" {
       expect lines[2] == ">< {described(played.rival.aim)}"
     }
 
+    expect lines[3] == "() 40 bikes, £3,000"
+
     seats = played.councilors.size
     ayes = played.councilors.count(councilor => councilor.side is :proposal)
-    expect lines[4].starts_with("Ayes {ayes} of {seats},")
+    expect lines[5].starts_with("Ayes {ayes} of {seats},")
 
     is_ahead = 2 * ayes > seats
     expect bottom_line(frame).starts_with("You have a majority.") == is_ahead

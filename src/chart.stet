@@ -27,13 +27,27 @@ pub fn draw(edit frame: Frame, meeting: Meeting) {
     frame.put(column_of(proposal), row_of(proposal), "@@", palette.proposal)
   }
 
+  draw_club(edit frame, meeting)
   for seat, drift in meeting.drifts_to_come() { draw_councilor(edit frame, meeting, seat, drift) }
+}
+
+// The club's shed is last in line. It leaves the right half to a motion or the aim, and gets
+// nothing if two of those are there.
+fn draw_club(edit frame: Frame, meeting: Meeting) {
+  shed = meeting.club_shed
+  has_proposal = shed == meeting.proposal.shed
+  has_rival = shed == meeting.amendment.shed or shed == meeting.rival.aim
+  if has_proposal and has_rival { return }
+
+  symbol = if has_proposal or has_rival { "(" } else { "()" }
+  frame.put(column_of(shed), row_of(shed), symbol, palette.club)
 }
 
 fn draw_councilor(edit frame: Frame, meeting: Meeting, seat: Seat, drift: Direction?) {
   Councilor { ideal, side } = meeting.councilors[seat]
   var badge = initial(seat, side)
-  if not [meeting.proposal.shed, meeting.amendment.shed, meeting.rival.aim].has(ideal) {
+  marked = [meeting.proposal.shed, meeting.amendment.shed, meeting.rival.aim, meeting.club_shed]
+  if not marked.has(ideal) {
     badge.add(if drift is some(direction) { arrow(direction) } else { mark(side) })
   }
 

@@ -1,6 +1,6 @@
 import ./agenda { stages }
 import ./rival { Tactics }
-import ./watching { opened, style_of, wander }
+import ./watching { club_shed, opened, style_of, wander }
 
 // With this seed, the first speech sways only the last councilor, toward a bigger shed.
 const seed = 42
@@ -8,10 +8,14 @@ const seed = 42
 fn cheapest(size: sheds.SizeStep) -> Shed { Shed { size, cost: 0 } }
 
 // Everyone stands on the bottom row, with councilors at sizes 0, 4 and 8.
-fn meeting_with(proposal: sheds.SizeStep, amendment: sheds.SizeStep) -> Meeting {
+fn meeting_with(
+  proposal: sheds.SizeStep,
+  amendment: sheds.SizeStep,
+  club: Shed = club_shed,
+) -> Meeting {
   councilors = [cheapest(0), cheapest(4), cheapest(8)].map(ideal => Councilor { ideal })
   tactics = Tactics { standoff: 1, redraft_ticks: 0 }
-  Meeting(councilors, cheapest(proposal), cheapest(amendment), tactics, seed)
+  Meeting(councilors, cheapest(proposal), cheapest(amendment), club, tactics, seed)
 }
 
 fn frame_of(meeting: Meeting) -> Frame {
@@ -50,6 +54,27 @@ test "the rival's aim stays marked when a councilor or the proposal is on it" {
   expect meeting.rival.aim == cheapest(9) and drawn(meeting)[16].contains("C→>@")
 }
 
+test "the club's shed is marked, and is last in line for a shared square" {
+  (proposal, amendment, club, row) = each(
+    (2, 6, 1, "A+()@@· b?  ##  c→"),
+    (2, 6, 2, "A+· (@· b?  ##  c→"),
+    (2, 6, 6, "A+· @@· b?  (#  c→"),
+    (2, 6, 8, "A+· @@· b?  ##  c)"),
+    (0, 8, 0, "A@· · · b?      c#"),
+    (0, 8, 8, "A@· · · b?      c#"),
+    (2, 2, 2, "a?= #@= b?= = = c→"),
+  )
+
+  expect drawn(meeting_with(proposal, amendment, cheapest(club)))[16].starts_with("£500┤{row}")
+}
+
+test "the club's shed shares a square with the aim, unless the proposal is there too" {
+  (step, squares) = each((Direction.bigger, "C→(<"), (Direction.smaller, "C→>@"))
+  var meeting = meeting_with(10, 20, cheapest(9))
+  meeting.tick(step)
+  expect drawn(meeting)[16].contains(squares)
+}
+
 test "cost rises up the page, and size grows to the right" {
   lines = drawn(meeting_with(2, 6))
   for quarter, label in ["£8,500┤", "£6,500┤", "£4,500┤", "£2,500┤", "£500┤"] {
@@ -81,7 +106,8 @@ test "a councilor drifts across the screen the way that their arrow points" {
   var arrows = Set<Char>()
   for speech_seed in 0..30 {
     asleep = Tactics { standoff: 1, redraft_ticks: 10_000 }
-    var meeting = Meeting(councilors, cheapest(0), cheapest(24), asleep, u64(speech_seed))
+    var meeting =
+      Meeting(councilors, cheapest(0), cheapest(24), club_shed, asleep, u64(speech_seed))
     (arrow_column, row) = find_cell(meeting, char => char is '←' | '→' | '↑' | '↓')
     column = arrow_column - 1
     (letter, shown) = (cells(meeting)[row][column], cells(meeting)[row][arrow_column])
@@ -104,7 +130,7 @@ test "a councilor drifts across the screen the way that their arrow points" {
 fn cobb_after(ticks: Int, birch: sheds.SizeStep, cobb: sheds.SizeStep) -> Text {
   councilors = [cheapest(0), cheapest(birch), cheapest(cobb)].map(ideal => Councilor { ideal })
   asleep = Tactics { standoff: 1, redraft_ticks: 10_000 }
-  var meeting = Meeting(councilors, cheapest(2), cheapest(6), asleep, seed)
+  var meeting = Meeting(councilors, cheapest(2), cheapest(6), club_shed, asleep, seed)
   for _ in 0..ticks { meeting.tick(none) }
   "c{drawn(meeting)[16].cut('c').1?.char_list().first() else panic("Cobb isn't on the map")}"
 }
@@ -160,6 +186,7 @@ fn legend_for(shed: Shed, meeting: Meeting, arrows: Map<Seat, Text>) -> Text {
     if shed == proposal { return "{letter}@" }
     if shed == amendment { return "{letter}#" }
     if shed == meeting.rival.aim { return "{letter}<" }
+    if shed == meeting.club_shed { return "{letter})" }
     if arrows.get(seat) is some(way) { return "{letter}{way}" }
     return match side {
       :proposal => "{letter}+"
@@ -168,12 +195,21 @@ fn legend_for(shed: Shed, meeting: Meeting, arrows: Map<Seat, Text>) -> Text {
     }
   }
 
+  is_clubs = shed == meeting.club_shed
   if shed == proposal {
-    return if shed == amendment { "#@" } else if shed == meeting.rival.aim { ">@" } else { "@@" }
+    if shed == amendment { return "#@" }
+    return if shed == meeting.rival.aim { ">@" } else if is_clubs { "(@" } else { "@@" }
   }
 
-  if shed == amendment { return "##" }
-  if shed == meeting.rival.aim { return "><" }
+  if shed == amendment {
+    return if is_clubs { "(#" } else { "##" }
+  }
+
+  if shed == meeting.rival.aim {
+    return if is_clubs { "(<" } else { "><" }
+  }
+
+  if is_clubs { return "()" }
   lead = gap(shed, amendment) - gap(shed, proposal)
   if lead > 0 { "· " } else if lead == 0 { "= " } else { "  " }
 }
@@ -220,6 +256,7 @@ fn signs_on(shed: Shed, meeting: Meeting) -> List<Text> {
     signs.push("><")
   }
 
+  if shed == meeting.club_shed { signs.push("()") }
   for seat, councilor in meeting.councilors {
     if councilor.ideal == shed { signs.push(["Aa", "Bb", "Cc"][seat]) }
   }
@@ -232,6 +269,7 @@ type Nook = Int where 0 <= it < 4
 test "in a crowded corner, nothing on a square is hidden while it has a half to spare" (
   proposal: (Nook, Nook),
   amendment: (Nook, Nook),
+  club: (Nook, Nook),
   steps: [Direction?; 12],
 ) {
   councilors = [0, 1, 2].map(at => Councilor { ideal: Shed { size: at, cost: at } })
@@ -239,6 +277,7 @@ test "in a crowded corner, nothing on a square is hidden while it has a half to 
     councilors,
     Shed { size: proposal.0, cost: proposal.1 },
     Shed { size: amendment.0, cost: amendment.1 },
+    Shed { size: club.0, cost: club.1 },
     Tactics { standoff: 1, redraft_ticks: 0 },
     seed,
   )

@@ -21,6 +21,7 @@ pub type Meeting {
   pub readonly councilors: List<Councilor>,
   pub readonly proposal: Motion,
   pub readonly amendment: Motion,
+  pub readonly club_shed: Shed,
   pub readonly rival: Rival,
   pub readonly speech: Speech,
   pub readonly crossings: List<Crossing>,
@@ -57,6 +58,7 @@ pub fn Meeting.new(
   take councilors: List<Councilor>,
   proposal: Shed,
   amendment: Shed,
+  club_shed: Shed,
   tactics: Tactics,
   seed: u64,
 ) -> Meeting {
@@ -71,6 +73,7 @@ pub fn Meeting.new(
 
   claim result.now == 0 and result.call is none
   claim result.proposal.shed == proposal and result.amendment.shed == amendment
+  claim result.club_shed == club_shed
 
   // The rival learns nothing from the seed.
   claim result.rival == Rival(tactics, amendment)
@@ -82,6 +85,7 @@ pub fn Meeting.new(
     councilors,
     proposal: Motion(proposal),
     amendment: Motion(amendment),
+    club_shed,
     rival: Rival(tactics, amendment),
     speech,
     crossings,
@@ -116,6 +120,7 @@ pub fn Meeting.drifts_to_come(self) -> List<Direction?> {
 // Plays one tick, in which the player asks for this step.
 pub fn Meeting.tick(edit self, step: Direction?) {
   claim if old @verdict is none { @now == old @now + 1 } else { identical(self, old self) }
+  claim @club_shed == old @club_shed
   claim if old @call is not none or @now < 1200 {
     @call == old @call
   } else {
@@ -188,7 +193,8 @@ pub fn Meeting.tick(edit self, step: Direction?) {
   }
 }
 
-// Two meetings that look alike get the same move from the rival, whatever the player is pressing.
+// Two meetings that look alike get the same move from the rival, whatever the player is pressing,
+// and whichever shed the club wants.
 pub fn rival_sees_only_the_map(
   take one: Meeting,
   take other: Meeting,

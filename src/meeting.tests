@@ -1,3 +1,5 @@
+import ./watching { club_shed }
+
 // With this seed, the first speech sways only the last councilor, toward a bigger shed.
 const seed = 42
 
@@ -8,7 +10,7 @@ fn sized(size: sheds.SizeStep) -> Shed { Shed { size, cost: 8 } }
 // Everyone stands on one row. The councilor at 10 is midway between the two motions.
 fn hung_meeting(tactics: Tactics = asleep) -> Meeting {
   councilors = [sized(2), sized(10), sized(20)].map(ideal => Councilor { ideal })
-  Meeting(councilors, sized(6), sized(14), tactics, seed)
+  Meeting(councilors, sized(6), sized(14), club_shed, tactics, seed)
 }
 
 fn Meeting.wait(edit self, duration: Int) {
@@ -91,7 +93,7 @@ test "a rival walks over at the speed limit, and peels everyone away from an idl
 
 test "a councilor who drifts over the line changes sides, and then the next speaker rises" {
   councilors = [sized(0), sized(1), sized(9)].map(ideal => Councilor { ideal })
-  var meeting = Meeting(councilors, sized(6), sized(14), asleep, seed)
+  var meeting = Meeting(councilors, sized(6), sized(14), club_shed, asleep, seed)
   meeting.wait(110)
   expect meeting.crossings[3..] == [Crossing { tick: 90, seat: 2, from: :proposal, to: :amendment }]
   expect meeting.speech.began == 110
@@ -100,7 +102,7 @@ test "a councilor who drifts over the line changes sides, and then the next spea
 test "every speech of a meeting moves those whom it swayed, even during the countdown" {
   // With this seed, no drift is stopped by a colleague or an edge.
   councilors = [sized(6), sized(12), sized(18)].map(ideal => Councilor { ideal })
-  var meeting = Meeting(councilors, sized(6), sized(14), asleep, seed)
+  var meeting = Meeting(councilors, sized(6), sized(14), club_shed, asleep, seed)
   for number in 0..11 {
     expect meeting.speech.began == 110 * number
     before = meeting.councilors
@@ -120,8 +122,8 @@ test "every speech of a meeting moves those whom it swayed, even during the coun
 test "two meetings can look alike although their speeches differ, and the rival can't tell" {
   eager = Tactics { standoff: 1, redraft_ticks: 0 }
   councilors = [sized(2), sized(10), sized(20)].map(ideal => Councilor { ideal })
-  one = Meeting(councilors, sized(6), sized(14), eager, seed)
-  other = Meeting(councilors, sized(6), sized(14), eager, seed + 1)
+  one = Meeting(councilors, sized(6), sized(14), club_shed, eager, seed)
+  other = Meeting(councilors, sized(6), sized(14), sized(2), eager, seed + 1)
   expect one.speech != other.speech
   expect rival_sees_only_the_map(one, other, :smaller, :bigger)
 }

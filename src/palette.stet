@@ -25,3 +25,4 @@ pub table badge(side: Side) -> Style {
 pub const proposal = Style { color: :numbered(21), background: :numbered(231), bold: true }
 pub const amendment = Style { color: :numbered(231), background: :numbered(160), bold: true }
 pub const aim = Style { color: :numbered(217), background: :numbered(52), bold: true }
+pub const club = Style { color: :numbered(231), background: :numbered(28), bold: true }

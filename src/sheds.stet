@@ -25,6 +25,8 @@ pub fn Shed.bicycles(self) -> Int { 2 * (@size + 1) }
 
 pub fn Shed.pounds(self) -> Int { 500 * (@cost + 1) }
 
+pub fn Shed.description(self) -> Text { "{@bicycles()} bikes, £{@pounds().with_commas()}" }
+
 // The straight-line distance, left squared so that a tie is exact.
 pub fn Shed.distance_squared(self, other: Shed) -> Int {
   (across, up) = (other.size - @size, other.cost - @cost)

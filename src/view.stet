@@ -50,7 +50,7 @@ fn page(edit app: App) {
 
   title(agenda.stages[app.stage])
   match app.screen {
-    :briefing => briefing.show(app.stage)
+    :briefing => briefing.show(app.stage, app.meeting.club_shed)
     :paused | :playing | :verdict => chamber.show(app.meeting)
     :minutes => {
       minute_book.show_all(app.meeting)

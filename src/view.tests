@@ -272,6 +272,7 @@ fn Game.expect_briefing(edit self, number: Int) {
   stage = agenda.stages[number]
   expect screen.contains("{stage.body}, against {stage.rival}")
   expect screen.contains("Opposing you is {stage.rival},")
+  expect screen.contains("() The Cycling Club wants {@app.meeting.club_shed.description()}.")
   for other, target in ["3 of 5", "4 of 7", "5 of 9", "7 of 12", "8 of 15"] {
     mark = if other < number { "✓" } else if other == number { ">" } else { " " }
     body = agenda.stages[other].body.pad_end(26)

@@ -5,9 +5,12 @@ import ./agenda { Stage }
 import ./meeting { Meeting }
 import ./sheds { Shed }
 
+// 40 bikes, £3,000.
+pub const club_shed = Shed { size: 19, cost: 5 }
+
 pub fn opened(stage: Stage, seed: Int) -> Meeting {
   var rng = random.new(seed)
-  stage.open_meeting(edit rng)
+  stage.open_meeting(club_shed, edit rng)
 }
 
 const corners = [
