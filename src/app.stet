@@ -33,11 +33,11 @@ pub type App {
   // Only the last committee's vote builds the shed.
   claim if @screen is :finale { @stage == 4 and @meeting.verdict == :carried }
 
-pub fn App.new(seed: Int) -> App {
+pub fn App.new(seed: Int, named_shed: Shed? = none) -> App {
   claim result.screen is :briefing and result.stage == 0 and result.defeats == 0
   claim result.meeting.now == 0 and result.meeting.call is none
 
-  var rng = random.new(seed), club = Club(seed)
+  var rng = random.new(seed), club = Club(seed, named_shed)
   meeting = agenda.stages[0].open_meeting(club.choose_shed(), edit rng)
   App { meeting, club, rng }
 }

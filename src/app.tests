@@ -1,6 +1,7 @@
 import ./council
 import ./dodging { refuge }
 import ./sheds { Shed }
+import ./watching { club_shed }
 
 // Plays from a briefing until the screen after the minutes, and returns whether the shed passed.
 fn App.attend(edit self, dodges: Bool) -> Bool {
@@ -53,7 +54,7 @@ fn App.preview(self) -> (List<(Int, Int)>, List<Text>) {
 }
 
 test "a seed brings the councils and speeches that it did before there was a club" {
-  var app = App(7)
+  var app = App(7, each(none, club_shed))
   expect app.preview()
     == (
       [(22, 11), (10, 16), (8, 5), (20, 5), (9, 11)],
@@ -94,6 +95,14 @@ test "the club wants one shed for a whole game, and draws afresh for the next" {
   wanted = List.filled_by(3, _ => app.play_through())
   expect Set.of(wanted).size == 3
   expect List.filled_by(3, _ => again.play_through()) == wanted
+}
+
+test "a shed that's named for the club stays for every game, and the councils are the same" {
+  var named = App(7, club_shed), drawn = App(7)
+  for _ in 0..2 {
+    expect named.play_through() == club_shed and drawn.play_through() != club_shed
+    expect named.preview() == drawn.preview()
+  }
 }
 
 test "five wins build the shed, and then the game starts over" {

@@ -7,12 +7,16 @@ import screen_io { ScreenIo }
 import terminal
 import extra/term_ui as ui
 import ./app { App }
+import ./club { NamedShed }
 import ./view
 
 // Steer a bicycle shed through the village council.
-data Options is cli.Cli {
-  seed: Int?,  // face the same councils each time
+data Options {
+  seed: Int?,        // face the same councils each time
+  club: NamedShed?,  // name the Cycling Club's shed, as in 40,3000
 }
+
+Options is cli.Cli { club as "--club BIKES,POUNDS" }
 
 // How long the program has to finish after a signal such as SIGTERM.
 const time_to_stop = 5s
@@ -33,7 +37,7 @@ fn run_on_screen(edit app: App) -> ui.Ending {
 
 fn main() -> u8 {
   options = cli.read<Options>("bikeshed") catch e { return cli.report(e) }
-  var app = App(options.seed else Random.below(Int.max_value()))
+  var app = App(options.seed else Random.below(Int.max_value()), options.club?.shed)
   ending = run_on_screen(edit app) catch e {
     return io.report(1, "bikeshed: can't use the terminal: {e}")
   }

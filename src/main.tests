@@ -56,6 +56,31 @@ test "a seed has to be a number" {
   expect main() == 2
 }
 
+test "the club's shed has to be a square, or the screen isn't taken over" {
+  shed = each(
+    "41,3000",
+    "40,3250",
+    "52,3000",
+    "40,9000",
+    "0,500",
+    "40",
+    "",
+    "40,3,000",
+    "40, 3000",
+    "-2,500",
+    "3000,40",
+    "40,3000,",
+    "40,99999999999999999999",
+  )
+
+  Env.arguments = ["--seed", "7", "--club", shed]
+  expect main() == 2 and Stdout.out.is_empty()
+  expect Log.lines == [
+    "bikeshed: --club must be BIKES,POUNDS: an even number from 2 to 50, and a multiple of 500 "
+      + "from 500 to 8500 (see --help)",
+  ]
+}
+
 // All that's sent to the terminal in the first two seconds of a meeting.
 fn opening_with(seed: Str) -> List<u8> {
   Env.arguments = ["--seed", seed]
@@ -81,6 +106,20 @@ fn last_screen() -> Text {
   var pane = tui.Pane.new(80, 24, 0)
   _ = pane.push(Stdout.out.cut_bytes(leave_full_screen).0)
   pane.frame(0).text()
+}
+
+fn briefing_with(arguments: List<Text>) -> Text {
+  Env.arguments = arguments
+  Stdin.after(1s, "q")
+  last_screen()
+}
+
+test "the club wants the shed that's named, or else the same one whenever the seed is the same" {
+  run_as_written()
+  expect briefing_with(["--club", "40,3000"]).contains("Club wants 40 bikes, £3,000.")
+  for _ in 0..2 {
+    expect briefing_with(["--seed", "7"]).contains("Club wants 14 bikes, £6,500.")  // 10 steps
+  }
 }
 
 // The cells of the map that hold a councilor's initial. The map lies between the title and the
