@@ -4,6 +4,7 @@ import ./agenda { StageNumber }
 import ./club { Club }
 import ./meeting { Meeting }
 import ./motion
+import ./score { Award }
 import ./sheds { Direction, Shed }
 
 pub type Screen = briefing | playing | paused | verdict | minutes | finale
@@ -12,6 +13,9 @@ pub type App {
   pub readonly screen: Screen = :briefing,
   pub readonly stage: StageNumber = 0,
   pub readonly defeats: Size = 0,
+  pub readonly defeats_in_committee: Size = 0,
+  // One for each committee that has carried, in order.
+  pub readonly awards: List<Award> = [],
   pub readonly meeting: Meeting,
   // Keys can arrive faster than the speed limit, so they wait here.
   queued_steps: List<Direction> = [],
@@ -30,12 +34,19 @@ pub type App {
   // The result is shown as soon as the votes are counted, and never before.
   claim (@meeting.verdict is not none) == (@screen is :verdict | :minutes | :finale)
 
+  // A committee earns its points once, at its winning count, and they're what that was worth.
+  claim @awards.size == @stage + if @meeting.verdict == :carried { 1 } else { 0 }
+  claim if @meeting.verdict == :carried {
+    @awards[@stage] == Award.of(@meeting, @defeats_in_committee)
+  }
+
   // Only the last committee's vote builds the shed.
   claim if @screen is :finale { @stage == 4 and @meeting.verdict == :carried }
 
 pub fn App.new(seed: Int, named_shed: Shed? = none) -> App {
   claim result.screen is :briefing and result.stage == 0 and result.defeats == 0
   claim result.meeting.now == 0 and result.meeting.call is none
+  claim result.defeats_in_committee == 0
 
   var rng = random.new(seed), club = Club(seed, named_shed)
   meeting = agenda.stages[0].open_meeting(club.choose_shed(), edit rng)
@@ -43,6 +54,9 @@ pub fn App.new(seed: Int, named_shed: Shed? = none) -> App {
 }
 
 pub fn App.is_carried(self) -> Bool { @meeting.verdict == :carried }
+
+// What carrying would earn now.
+pub fn App.worth(self) -> Award { Award.of(@meeting, @defeats_in_committee) }
 
 // Keeps only the latest step along each axis, so that a held key doesn't build up a backlog.
 pub fn App.steer(edit self, direction: Direction) {
@@ -87,6 +101,14 @@ pub fn App.call_vote(edit self) {
 
 pub fn App.tick(edit self) {
   claim @stage == old @stage and @defeats == old @defeats
+  claim @defeats_in_committee == old @defeats_in_committee
+
+  // Only a winning count changes the score, and it adds what the proposal is then worth.
+  claim if old @meeting.verdict is none and @meeting.verdict == :carried {
+    @awards == old @awards + [@worth()]
+  } else {
+    @awards == old @awards
+  }
 
   // The game adds no time and no speed to the meeting's, and holds back no step that's allowed.
   claim if old @meeting.verdict is none {
@@ -107,9 +129,13 @@ pub fn App.tick(edit self) {
 
   claim @screen == if @meeting.verdict is none { old @screen } else { Screen.verdict }
 
+  was_carried = @is_carried()
   has_step = @meeting.proposal.can_step() and not @queued_steps.is_empty()
   @meeting.tick(if has_step { @queued_steps.remove(0) } else { none })
   if @meeting.verdict is not none { @screen = :verdict }
+  if @meeting.verdict == :carried and not was_carried {
+    @awards.push(Award.of(@meeting, @defeats_in_committee))
+  }
 }
 
 pub fn App.pause(edit self) {
@@ -142,6 +168,18 @@ pub fn App.proceed(edit self) {
     identical(@meeting, old @meeting)
   }
 
+  // A defeat counts against its own committee alone, and only a new game takes points away.
+  claim @defeats_in_committee
+    == if @screen is not :briefing {
+      old @defeats_in_committee
+    } else if old @meeting.verdict == :lost {
+      old @defeats_in_committee + 1
+    } else {
+      0
+    }
+
+  claim if old @screen is :finale { @awards.is_empty() } else { @awards == old @awards }
+
   // The club wants one shed for the whole game.
   claim if old @screen is not :finale { @meeting.club_shed == old @meeting.club_shed }
 
@@ -151,15 +189,19 @@ pub fn App.proceed(edit self) {
     :verdict => @screen = :minutes
     :minutes if not @is_carried() => {
       @defeats += 1
+      @defeats_in_committee += 1
       @brief(@stage, @meeting.club_shed)
     }
     :minutes => if StageNumber.of(@stage + 1) is some(next) {
+      @defeats_in_committee = 0
       @brief(next, @meeting.club_shed)
     } else {
       @screen = :finale
     }
     :finale => {
       @defeats = 0
+      @defeats_in_committee = 0
+      @awards.clear()
       club_shed = @club.choose_shed()
       @brief(0, club_shed)
     }

@@ -6,6 +6,7 @@ import ./council { Councilor, Side }
 import ./meeting { Meeting, countdown_ticks }
 import ./minute_book
 import ./palette
+import ./score { Award }
 import ./sheds { Shed }
 import ./speech { Speech }
 import ./ticks
@@ -16,7 +17,7 @@ spec fn supporters(councilors: [Councilor]) -> Int {
   councilors.count(councilor => councilor.side is :proposal)
 }
 
-pub fn show(meeting: Meeting) {
+pub fn show(meeting: Meeting, worth: Award, awards: [Award]) {
   ui.row(height: :fixed(chart.rows), gap: 1, () => {
     ui.canvas(width: :fixed(chart.columns), (edit frame) => chart.draw(edit frame, meeting))
     ui.column(width: :fill, gap: 1, () => {
@@ -26,7 +27,7 @@ pub fn show(meeting: Meeting) {
     })
   })
 
-  ui.spacer()
+  ui.row(padding: (1, 0), () => ui.label(stakes(worth, awards), style: palette.heading))
   speech_line(meeting.speech)
   status_line(meeting)
 }
@@ -72,6 +73,10 @@ fn tally(councilors: [Councilor]) {
   }
 
   ui.styled_text(benches)
+}
+
+fn stakes(worth: Award, awards: [Award]) -> Text {
+  "Worth {worth.points()} · Score {score.total(awards)}"
 }
 
 fn speech_line(speech: Speech) {

@@ -5,7 +5,9 @@ import ./watching { club_shed, opened, style_of, wander }
 
 fn drawn(meeting: Meeting) -> Frame {
   var session = ui.Session.new((80, 22))
-  session.render((edit provider) => with ui.View = edit provider { show(meeting) })
+  session.render((edit provider) => with ui.View = edit provider {
+    show(meeting, Award.of(meeting, 0), [])
+  })
 }
 
 // The lines to the right of the map, which is 57 columns wide.

@@ -51,7 +51,7 @@ fn page(edit app: App) {
   title(agenda.stages[app.stage])
   match app.screen {
     :briefing => briefing.show(app.stage, app.meeting.club_shed)
-    :paused | :playing | :verdict => chamber.show(app.meeting)
+    :paused | :playing | :verdict => chamber.show(app.meeting, app.worth(), app.awards)
     :minutes => {
       minute_book.show_all(app.meeting)
       chamber.status_line(app.meeting)

@@ -3,13 +3,16 @@ import ./app { Screen }
 import ./dodging { play_until, refuge }
 import ./minutes
 import ./sheds { Shed }
+import ./watching { club_shed }
 
 const left = "\x1b[D"
 const down = "\x1b[B"
 
 type Game { app: App, session: ui.Session }
 
-fn Game.new(seed: Int = 1) -> Game { Game { app: App(seed), session: ui.Session.new((80, 24)) } }
+fn Game.new(seed: Int = 1, club: Shed? = none) -> Game {
+  Game { app: App(seed, club), session: ui.Session.new((80, 24)) }
+}
 
 fn Game.screen(edit self) -> Text {
   frame = @session.render((edit provider) => with ui.View = edit provider { show(edit @app) })
@@ -29,8 +32,8 @@ fn Game.wait(edit self, duration: Duration) {
   }
 }
 
-fn in_debate(seed: Int = 1) -> Game {
-  var game = Game(seed)
+fn in_debate(seed: Int = 1, club: Shed? = none) -> Game {
+  var game = Game(seed, club)
   game.press("\r")
   game
 }
@@ -380,5 +383,66 @@ test "however keys are mixed, the proposal moves one square in a fifth of a seco
       expect squares == 1 and since_step >= 200ms
       since_step = 0s
     }
+  }
+}
+
+// As with `--seed 7 --club 40,3000`.
+fn for_the_club() -> Game { in_debate(7, club_shed) }
+
+fn Game.shows(edit self, text: Str) -> Bool { @screen().contains(text) }
+
+// Presses a key several times, a quarter of a second apart.
+fn Game.tap(edit self, key: Str, times: Int) {
+  for _ in 0..times {
+    @press(key)
+    @wait(250ms)
+  }
+}
+
+fn Game.wait_for_the_count(edit self) {
+  while @app.screen is :playing { @wait(ticks.length) }
+}
+
+// Goes from a count, past the minutes and the briefing, to the opening of the next meeting.
+fn Game.open_next_meeting(edit self) {
+  for _ in 0..3 { @press("\r") }
+}
+
+test "a meeting shows what carrying would earn now" {
+  var game = for_the_club()
+  expect game.shows("Worth 30 · Score 0")
+  game.tap(left, 1)
+  expect game.shows("Worth 35 · Score 0")
+
+  game = in_debate(7, Shed { size: 0, cost: 0 })
+  expect game.shows("Worth 0 · Score 0")
+  game = in_debate(7, Shed { size: 23, cost: 15 })
+  expect game.shows("Worth 100 · Score 0")
+}
+
+// The first committee's count, at 30 bikes, £6,500.
+fn after_first_win() -> Game {
+  var game = for_the_club()
+  game.press(" ")
+  game.tap(left, 9)
+  game.tap(down, 3)
+  game.wait_for_the_count()
+  game
+}
+
+test "a win adds what it's worth to the score at the count" {
+  var game = after_first_win()
+  expect game.shows("CARRIED, with 3 of 5 seats.") and game.shows("@@ 30 bikes, £6,500")
+  expect game.shows("Worth 40 · Score 40")
+}
+
+test "a defeat earns nothing, and takes 10 off the committee's next meeting" {
+  var game = for_the_club()
+  for worth in [30, 20, 10, 0, 0] {
+    expect game.shows("Worth {worth} · Score 0")
+    game.press(" ")
+    game.wait_for_the_count()
+    expect game.shows("LOST") and game.shows("Worth {worth} · Score 0")
+    game.open_next_meeting()
   }
 }

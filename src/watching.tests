@@ -3,10 +3,21 @@ import random
 import extra/tui { Frame, Style }
 import ./agenda { Stage }
 import ./meeting { Meeting }
+import ./score { Award }
 import ./sheds { Shed }
 
 // 40 bikes, £3,000.
 pub const club_shed = Shed { size: 19, cost: 5 }
+
+// A vote for a shed that's this many steps from the club's, toward the humblest one.
+pub fn award_at(steps: Size, defeats: Size = 0) -> Award {
+  var shed = club_shed
+  for _ in 0..steps {
+    shed = shed.neighbor(:smaller) else shed.neighbor(:cheaper) else panic("that's off the map")
+  }
+
+  Award { shed, club_shed, defeats }
+}
 
 pub fn opened(stage: Stage, seed: Int) -> Meeting {
   var rng = random.new(seed)
