@@ -47,17 +47,19 @@ pub const stages: List<Stage> = [
 
 pub type StageNumber = Int where 0 <= it < stages.size
 
-// The proposal starts out as nearly the grandest shed, and the amendment holds the middle ground.
-const opening_proposal = Shed { size: 23, cost: 15 }
+// The proposal starts a game as nearly the grandest shed. The amendment starts each meeting on the
+// middle ground.
+pub const first_proposal = Shed { size: 23, cost: 15 }
 const opening_amendment = Shed { size: 12, cost: 8 }
 
-pub fn Stage.open_meeting(self, club_shed: Shed, edit rng: random.Rng) -> Meeting {
+pub fn Stage.open_meeting(self, proposal: Shed, club_shed: Shed, edit rng: random.Rng) -> Meeting {
   claim result.councilors.size == @seats and result.rival.tactics == @tactics
   claim result.now == 0 and result.call is none and result.club_shed == club_shed
+  claim result.proposal.shed == proposal and result.amendment.shed == Shed { size: 12, cost: 8 }
 
   // Nobody has a side beforehand, so nobody can be minuted as deserting at the opening.
   claim every crossing in result.crossings { crossing.from is :undecided }
 
   councilors = council.convene(@seats, edit rng)
-  Meeting(councilors, opening_proposal, opening_amendment, club_shed, @tactics, rng.next())
+  Meeting(councilors, proposal, opening_amendment, club_shed, @tactics, rng.next())
 }

@@ -12,7 +12,7 @@ const ticks_between_keys = 6
 
 fn play(stage: Stage, player: Player, seed: Int) -> Meeting {
   var played = opened(stage, seed)
-  var goal = if player is :camper { opening_amendment } else { opening_proposal }
+  var goal = if player is :camper { opening_amendment } else { first_proposal }
   while played.verdict is none {
     here = played.proposal.shed
     if player is :dodger {

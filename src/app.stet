@@ -46,10 +46,10 @@ pub type App {
 pub fn App.new(seed: Int, named_shed: Shed? = none) -> App {
   claim result.screen is :briefing and result.stage == 0 and result.defeats == 0
   claim result.meeting.now == 0 and result.meeting.call is none
-  claim result.defeats_in_committee == 0
+  claim result.defeats_in_committee == 0 and result.meeting.proposal.shed == agenda.first_proposal
 
   var rng = random.new(seed), club = Club(seed, named_shed)
-  meeting = agenda.stages[0].open_meeting(club.choose_shed(), edit rng)
+  meeting = agenda.stages[0].open_meeting(agenda.first_proposal, club.choose_shed(), edit rng)
   App { meeting, club, rng }
 }
 
@@ -168,6 +168,12 @@ pub fn App.proceed(edit self) {
     identical(@meeting, old @meeting)
   }
 
+  // Every meeting of a committee opens at the shed that the one before carried.
+  claim if @screen is :briefing {
+    @meeting.proposal.shed
+      == if @stage == 0 { agenda.first_proposal } else { @awards[@stage - 1].shed }
+  }
+
   // A defeat counts against its own committee alone, and only a new game takes points away.
   claim @defeats_in_committee
     == if @screen is not :briefing {
@@ -210,6 +216,7 @@ pub fn App.proceed(edit self) {
 
 fn App.brief(edit self, stage: StageNumber, club_shed: Shed) {
   @stage = stage
-  @meeting = agenda.stages[stage].open_meeting(club_shed, edit @rng)
+  proposal = @awards.last()?.shed else agenda.first_proposal
+  @meeting = agenda.stages[stage].open_meeting(proposal, club_shed, edit @rng)
   @screen = :briefing
 }

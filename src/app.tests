@@ -35,6 +35,14 @@ test "a win moves on a stage, and a defeat repeats it with a new council" {
   expect app.meeting.now == 0 and app.meeting.councilors != first_council
 }
 
+test "a meeting that opens on the amendment's own shed starts with everyone undecided" {
+  var app = App(1)
+  app.awards = [Award { shed: Shed { size: 12, cost: 8 }, club_shed, defeats: 0 }]
+  app.brief(1, club_shed)
+  expect app.meeting.councilors.all(councilor => councilor.side is :undecided)
+  expect app.attend(dodges: true)
+}
+
 test "a seed decides the council" {
   expect App(5).meeting.councilors == App(5).meeting.councilors
   expect App(5).meeting.councilors != App(6).meeting.councilors
@@ -115,6 +123,8 @@ test "five wins build the shed, and then the game starts over" {
   expect wins == 5 and app.defeats == defeats
   app.proceed()
   expect app.screen is :briefing and app.stage == 0 and app.defeats == 0
+  expect app.awards.is_empty() and app.defeats_in_committee == 0
+  expect app.meeting.proposal.shed == Shed { size: 23, cost: 15 }
 }
 
 // The squares that the proposal visits in the second after these keys, from 23 across and 15 up.

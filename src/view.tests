@@ -436,6 +436,21 @@ test "a win adds what it's worth to the score at the count" {
   expect game.shows("Worth 40 · Score 40")
 }
 
+test "every meeting of the next committee opens at the shed that was just carried" {
+  var game = after_first_win()
+  game.open_next_meeting()
+  expect game.shows("Amenities Subcommittee") and game.shows("Worth 40 · Score 40")
+  expect game.shows("@@ 30 bikes, £6,500") and game.shows("## 26 bikes, £4,500")
+
+  game.press(" ")
+  game.tap("w", 4)
+  game.wait_for_the_count()
+  expect game.shows("LOST") and game.shows("@@ 30 bikes, £8,500")
+  game.open_next_meeting()
+  expect game.shows("Amenities Subcommittee") and game.shows("Worth 30 · Score 40")
+  expect game.shows("@@ 30 bikes, £6,500") and game.shows("## 26 bikes, £4,500")
+}
+
 test "a defeat earns nothing, and takes 10 off the committee's next meeting" {
   var game = for_the_club()
   for worth in [30, 20, 10, 0, 0] {
