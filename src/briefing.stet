@@ -4,11 +4,12 @@ import extra/tui { Run, Style }
 import ./agenda { StageNumber }
 import ./council
 import ./palette
+import ./score { Award }
 import ./sheds { Shed }
 
-pub fn show(current: StageNumber, club_shed: Shed) {
-  ui.column(height: :fill, gap: 1, padding: (4, 1), () => {
-    ui.column(() => progress(current))
+pub fn show(current: StageNumber, club_shed: Shed, awards: [Award]) {
+  ui.column(height: :fill, gap: 1, padding: (2, 0), () => {
+    ui.column(() => progress(current, awards))
 
     stage = agenda.stages[current]
     ui.label("Opposing you is {stage.rival}, {stage.reputation}.", style: palette.heading)
@@ -21,12 +22,16 @@ pub fn show(current: StageNumber, club_shed: Shed) {
   })
 }
 
-fn progress(current: StageNumber) {
+fn progress(current: StageNumber, awards: [Award]) {
   for number, stage in agenda.stages {
     mark = if number < current { "✓" } else if number == current { ">" } else { " " }
     target = "{council.votes_needed(stage.seats)} of {stage.seats} seats to win"
+    points = if number < current { "{awards[number].points()} points" } else { "" }
     style = if number == current { palette.heading } else { palette.muted }
-    ui.label("{mark}  {number + 1}. {stage.body.pad_end(26)}{target}", style: style)
+    ui.label(
+      "{mark}  {number + 1}. {stage.body.pad_end(26)}{target.pad_end(22)}{points.pad_start(10)}",
+      style: style,
+    )
   }
 }
 
@@ -37,7 +42,12 @@ fn legend(club_shed: Shed) {
   explain("A+", palette.badge(:proposal), "A supporter. The dotted ground is nearer to you.")
   explain("b-", palette.badge(:amendment), "An opponent. In a tie, nobody changes sides.")
   explain("C→", palette.badge(:proposal), "Swayed by the speech, and about to drift that way.")
-  explain("()", palette.club, "The Cycling Club wants {club_shed.description()}.")
+  explain(
+    "()",
+    palette.club,
+    "The Cycling Club wants {club_shed.description()}. A win earns 100 points, less 5",
+  )
+  ui.label("   a step from there and 10 a defeat in that committee, but never below 0.")
 }
 
 fn explain(symbol: Str, style: Style, meaning: Str) {

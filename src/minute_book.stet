@@ -4,6 +4,7 @@ import extra/tui { Run }
 import ./meeting { Meeting }
 import ./minutes { Minute }
 import ./palette
+import ./score { Award }
 import ./ticks
 
 pub fn show_latest(meeting: Meeting) {
@@ -27,6 +28,26 @@ pub fn show_all(meeting: Meeting) {
       ui.scroll_list("minutes", record.size, follows_end: true, line => show_minute(record[line]))
     })
   })
+}
+
+// How a winning count's points were worked out.
+pub fn show_points(award: Award, awards: [Award]) {
+  steps = award.steps().with_noun("step", "steps")
+  defeats = award.defeats.with_noun("defeat", "defeats")
+  deductions = "{score.points_per_step} × {steps} - {score.points_per_defeat} × {defeats}"
+  outcome = if award.balance() < 0 {
+    "{award.balance()}, so {award.points()}"
+  } else {
+    "{award.points()}"
+  }
+
+  ui.label(
+    " {award.shed.description()} is {steps} from the club's shed, {award.club_shed.description()}."
+  )
+  ui.label(
+    " {score.full_points} - {deductions} = {outcome} points. Score {score.total(awards)}.",
+    style: palette.heading,
+  )
 }
 
 fn show_minute(minute: Minute) {

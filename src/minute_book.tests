@@ -3,7 +3,7 @@ import extra/tui { Frame }
 import ./agenda { Stage, stages }
 import ./council { Side }
 import ./sheds { Shed }
-import ./watching { opened, style_of, wander }
+import ./watching { award_at, opened, style_of, wander }
 
 // A clerk sees where everyone stands, and works out the sides without the meeting's own record.
 type Clerk { sides: List<Side>, desertions: List<List<Text>>, notes: List<Text> = [] }
@@ -128,4 +128,27 @@ test "during a meeting the latest entries are shown, and only desertions stand o
       expect (style_of(frame, words) == palette.desertion) == words.ends_with("deserts")
     }
   })
+}
+
+fn working_for(award: Award) -> List<Text> {
+  var session = ui.Session.new((80, 2))
+  frame = session.render((edit provider) => with ui.View = edit provider {
+    show_points(award, [award_at(0), award])
+  })
+
+  frame.text().lines().map(line => "{line.trim()}")
+}
+
+test "the points are worked out in full" {
+  expect working_for(award_at(7, defeats: 2)) == [
+    "26 bikes, £3,000 is 7 steps from the club's shed, 40 bikes, £3,000.",
+    "100 - 5 × 7 steps - 10 × 2 defeats = 45 points. Score 145.",
+  ]
+
+  expect working_for(award_at(21, defeats: 1))[1]
+    == "100 - 5 × 21 steps - 10 × 1 defeat = -15, so 0 points. Score 100."
+}
+
+test "the working fits on the page" (shed: Shed, club_shed: Shed, defeats: u16) {
+  expect not working_for(Award { shed, club_shed, defeats }).any(line => line.contains("…"))
 }

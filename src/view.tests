@@ -281,6 +281,8 @@ fn Game.expect_briefing(edit self, number: Int) {
     body = agenda.stages[other].body.pad_end(26)
     expect screen.contains("{mark}  {other + 1}. {body}{target} seats to win")
   }
+
+  expect screen.contains("until then.") and not screen.contains("…")
 }
 
 // Checks the screen after a count, and returns whether the count was won.
@@ -294,6 +296,7 @@ fn Game.expect_minutes(edit self) -> Bool {
   is_won = 2 * ayes > seats
   expect screen.contains("{if is_won { "CARRIED" } else { "LOST" }}, with {ayes} of {seats} seats.")
   expect screen.contains(if is_won { "Enter go on" } else { "Enter try again" })
+  expect screen.contains(" points. Score ") == is_won
   expect not screen.contains("…")
   is_won
 }
@@ -434,6 +437,12 @@ test "a win adds what it's worth to the score at the count" {
   var game = after_first_win()
   expect game.shows("CARRIED, with 3 of 5 seats.") and game.shows("@@ 30 bikes, £6,500")
   expect game.shows("Worth 40 · Score 40")
+
+  game.press("\r")
+  expect game.shows("100 - 5 × 12 steps - 10 × 0 defeats = 40 points. Score 40.")
+  game.press("\r")
+  expect game.shows("✓  1. Shed Working Party        3 of 5 seats to win    40 points")
+  expect game.shows("A win earns 100 points") and game.shows("but never below 0.")
 }
 
 test "every meeting of the next committee opens at the shed that was just carried" {
