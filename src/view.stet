@@ -57,7 +57,7 @@ fn page(edit app: App) {
       if app.is_carried() { minute_book.show_points(app.worth(), app.awards) }
       chamber.status_line(app.meeting)
     }
-    :finale => finale.show(app.meeting.proposal.shed, app.defeats)
+    :finale => finale.show(app.meeting.proposal.shed, app.defeats, app.awards)
   }
 
   ui.label(" {key_help(app)} · q quit", style: palette.muted)

@@ -301,6 +301,16 @@ fn Game.expect_minutes(edit self) -> Bool {
   is_won
 }
 
+// Checks a count's screen against the rule for points, and returns what it's worth.
+fn Game.expect_worth(edit self, defeats: Int, score: Int) -> Int {
+  (shed, wanted) = (@app.meeting.proposal.shed, @app.meeting.club_shed)
+  steps =
+    (shed.bicycles() - wanted.bicycles()).abs() / 2 + (shed.pounds() - wanted.pounds()).abs() / 500
+  worth = max(100 - 5 * steps - 10 * defeats, 0)
+  expect @shows("Worth {worth} · Score {if @shows("CARRIED") { score + worth } else { score }}")
+  worth
+}
+
 test "a whole game is played by its keys, and each screen tells what happened" {
   var game = in_debate(), wins = 0, defeats = 1
   game.press(" ")
@@ -326,6 +336,38 @@ test "a whole game is played by its keys, and each screen tells what happened" {
 
   game.press("\r")
   game.expect_briefing(0)
+}
+
+test "the score is the sum of what each winning count was worth, and a new game starts over" {
+  set_time_limit(120s)
+  var game = in_debate(each(1, 7)), defeats = 0, score = 0, rows = List<Text>()
+  while rows.size < 5 {
+    // Two of the committees are given up at the first try, to bring some defeats.
+    if defeats == 0 and rows.size % 2 == 1 {
+      game.press(" ")
+      game.wait_for_the_count()
+    } else {
+      game.dodge_until_the_count()
+    }
+
+    worth = game.expect_worth(defeats, score)
+    if game.shows("CARRIED") {
+      rows.push(game.app.meeting.proposal.shed.description() + "{worth} points".pad_start(12))
+      (defeats, score) = (0, score + worth)
+    } else {
+      defeats += 1
+    }
+
+    if rows.size < 5 { game.open_next_meeting() }
+  }
+
+  game.press("\r\r")
+  expect game.app.defeats > 0 and game.shows("Score {score} out of 500")
+  for row in rows { expect game.shows(row) }
+
+  game.press("\r\r")
+  expect game.shows("@@ 48 bikes, £8,000")
+  _ = game.expect_worth(defeats: 0, score: 0)
 }
 
 test "whatever keys are pressed, nothing on the page is cut short" (choices: [u8; 40]) {
