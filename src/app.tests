@@ -52,9 +52,8 @@ test "a seed decides the council" {
 fn App.preview(self) -> (List<(Int, Int)>, List<Text>) {
   var later = copy @meeting, speeches = List<Text>()
   for _ in 0..3 {
-    speeches.push(
-      "{council.names[later.speech.speaker]} {later.speech.swayed} {later.speech.words}"
-    )
+    :councilor(seat) = later.speech.speaker else panic("the player didn't ask to speak")
+    speeches.push("{council.names[seat]} {later.speech.swayed} {later.speech.words}")
     for _ in 0..110 { later.tick(none) }
   }
 

@@ -80,8 +80,13 @@ fn stakes(worth: Award, awards: [Award]) -> Text {
 }
 
 fn speech_line(speech: Speech) {
+  speaker = match speech.speaker {
+    :councilor(seat) => "Cllr {council.names[seat]}"
+    :player(_) => "You"
+  }
+
   ui.styled_text([
-    Run { text: " Cllr {council.names[speech.speaker]}: ", style: palette.heading },
+    Run { text: " {speaker}: ", style: palette.heading },
     Run { text: "“{speech.words}”" },
   ])
 }

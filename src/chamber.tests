@@ -105,7 +105,8 @@ test "all through a meeting, the figures are those of the meeting" {
     expect (style_of(frame, "The chair calls") == palette.badge(:proposal)) == is_ahead
     expect bottom_line(frame).ends_with(" in {60 - played.now / 20} s.")
 
-    speaker = council.names[played.speech.speaker]
+    :councilor(seat) = played.speech.speaker else panic("the player didn't ask to speak")
+    speaker = council.names[seat]
     expect frame.text().lines()[20].trim() == "Cllr {speaker}: “{played.speech.words}”"
     for _ in 0..13 { wander(edit played) }
   }

@@ -36,7 +36,7 @@ pub spec fn backs_the_nearer(
   }
 }
 
-spec fn squared_gap(a: Shed, b: Shed) -> Int {
+pub spec fn squared_gap(a: Shed, b: Shed) -> Int {
   (a.size - b.size) * (a.size - b.size) + (a.cost - b.cost) * (a.cost - b.cost)
 }
 

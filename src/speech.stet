@@ -1,12 +1,15 @@
 // Speeches. Each is heard for four seconds and then lands, and those whom it swayed drift.
 import random
 import ./council { Councilor, Seat }
-import ./sheds { Direction }
+import ./sheds { Direction, Shed }
 import ./ticks { Tick }
 
 // These are counted from when the speaker rises. Each drift is one square.
 const drift_ticks = [80, 90, 100]
 const speech_ticks = 110
+
+// The player speaks for the Cycling Club, and so takes its shed as their own.
+pub type Speaker = councilor(Seat) | player(Shed)
 
 // A speaker urges a change along one axis, or rallies people to the speaker's own shed.
 pub type Argument = urge(Direction) | rally
@@ -46,12 +49,30 @@ table lines_for(argument: Argument) -> [Str; 4] {
   ]
 }
 
-pub data Speech { began: Tick, speaker: Seat, argument: Argument, words: Text, swayed: List<Seat> }
+const player_lines = [
+  "The Cycling Club has measured every handlebar.",
+  "I have a petition, signed in chain oil.",
+  "The hedge has eaten three bicycles since Easter.",
+  "Our members vote, and they know the short cuts.",
+]
+
+pub data Speech {
+  began: Tick,
+  speaker: Speaker,
+  argument: Argument,
+  words: Text,
+  swayed: List<Seat>,
+}
 
 // In a council of this size, the speech sways half of its listeners, once each.
 pub spec fn Speech.is_heard_by(self, seats: Int) -> Bool {
-  @speaker < seats and @swayed.size == (seats - 1) / 2 and every i in 0..@swayed.size {
-    @swayed[i] < seats and @swayed[i] != @speaker and every j in 0..i { @swayed[j] != @swayed[i] }
+  sways_half = match @speaker {
+    :councilor(seat) => seat < seats and @swayed.size == (seats - 1) / 2 and not @swayed.has(seat)
+    :player(_) => @swayed.size == seats / 2
+  }
+
+  sways_half and every i in 0..@swayed.size {
+    @swayed[i] < seats and every j in 0..i { @swayed[j] != @swayed[i] }
   }
 }
 
@@ -59,7 +80,7 @@ pub spec fn Speech.is_heard_by(self, seats: Int) -> Bool {
 pub fn Speech.new(now: Tick, seats: Size, edit rng: random.Rng) -> Speech {
   require seats > 0
 
-  claim result.began == now and result.is_heard_by(seats)
+  claim result.began == now and result.is_heard_by(seats) and result.speaker is :councilor(_)
 
   speaker = rng.below(seats)
   argument = arguments[rng.below(arguments.size)]
@@ -68,7 +89,8 @@ pub fn Speech.new(now: Tick, seats: Size, edit rng: random.Rng) -> Speech {
   listeners = everyone.filter(seat => seat != speaker)
   proof all_but_one_listen(everyone, speaker)
   swayed = rng.sample(listeners, listeners.size / 2)
-  Speech { began: now, speaker, argument, words: lines[rng.below(lines.size)], swayed }
+  words = lines[rng.below(lines.size)]
+  Speech { began: now, speaker: :councilor(speaker), argument, words, swayed }
 }
 
 proof fn all_but_one_listen(seats: [Seat], speaker: Int) {
@@ -78,6 +100,38 @@ proof fn all_but_one_listen(seats: [Seat], speaker: Int) {
     == seats.size - if 0 <= speaker < seats.size { 1 } else { 0 }
 }
 
+// Everyone who's swayed is nearer the proposal than everyone who isn't, or as near and in an
+// earlier seat. The seats are in the order of the alphabet.
+pub spec fn Speech.sways_the_nearest(self, councilors: [Councilor], proposal: Shed) -> Bool {
+  every seat in 0..councilors.size {
+    every other in 0..councilors.size {
+      if @swayed.has(seat) and not @swayed.has(other) {
+        gap = council.squared_gap(councilors[seat].ideal, proposal)
+        other_gap = council.squared_gap(councilors[other].ideal, proposal)
+        gap < other_gap or (gap == other_gap and seat < other)
+      }
+    }
+  }
+}
+
+// The player's speech, which rallies the half of the council that's nearest the proposal.
+pub fn Speech.by_player(
+  now: Tick,
+  councilors: [Councilor],
+  proposal: Shed,
+  club_shed: Shed,
+  edit rng: random.Rng,
+) -> Speech {
+  claim result.began == now and result.speaker == :player(club_shed) and result.argument is :rally
+  claim result.is_heard_by(councilors.size) and result.sways_the_nearest(councilors, proposal)
+
+  var swayed = List.filled_by(councilors.size, seat => Seat(seat))
+  swayed.sort_by(seat => (councilors[seat].ideal.distance_squared(proposal), seat))
+  swayed.truncate(councilors.size / 2)
+  words = player_lines[rng.below(player_lines.size)]
+  Speech { began: now, speaker: :player(club_shed), argument: :rally, words, swayed }
+}
+
 pub fn Speech.is_over(self, now: Tick) -> Bool { now - @began >= speech_ticks }
 
 // The way that the speech is pulling this councilor, if it swayed them.
@@ -85,7 +139,10 @@ fn Speech.pull(self, councilors: [Councilor], seat: Seat) -> Direction? {
   if not @swayed.has(seat) { return none }
   match @argument {
     :urge(direction) => direction
-    :rally => councilors[seat].ideal.direction_to(councilors[@speaker].ideal)
+    :rally => councilors[seat].ideal.direction_to(match @speaker {
+      :councilor(speaker) => councilors[speaker].ideal
+      :player(club_shed) => club_shed
+    })
   }
 }
 
@@ -102,9 +159,10 @@ pub spec fn Speech.accounts_for(
   is_landing = now == @began + 80 or now == @began + 90 or now == @began + 100
   if not is_landing or not @swayed.has(seat) { return to == from }
 
-  way: Direction? = match @argument {
-    :urge(direction) => direction
-    :rally => from.direction_to(before[@speaker].ideal)
+  way: Direction? = match (@argument, @speaker) {
+    (:urge(direction), _) => direction
+    (:rally, :councilor(speaker)) => from.direction_to(before[speaker].ideal)
+    (:rally, :player(club_shed)) => from.direction_to(club_shed)
   }
 
   direction = way else return to == from
