@@ -246,6 +246,19 @@ test "whenever the vote is called, the arrows are exactly the drifts to come" (
   expect_legend(played)
 }
 
+test "in the player's speeches too, the arrows are exactly the drifts to come" {
+  var played = opened(each(stages), each(0..2))
+  call_at = each(95, 105, 230)
+  while played.verdict is none {
+    played.ask_for_floor()
+    if played.now == call_at { played.call_vote() }
+    if played.speech.speaker is :player(_) and played.now % 10 == 0 { expect_legend(played) }
+    wander(edit played)
+  }
+
+  expect not played.player_speeches.is_empty()
+}
+
 // For each thing that's on this square, the characters by which a player would know it.
 fn signs_on(shed: Shed, meeting: Meeting) -> List<Text> {
   var signs = List<Text>()

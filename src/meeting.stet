@@ -10,6 +10,9 @@ import ./ticks { Tick }
 pub const debate_ticks = 60 * ticks.per_second
 pub const countdown_ticks = 5 * ticks.per_second
 
+pub const speeches_per_committee = 2
+pub type SpeechCount = Int where 0 <= it <= speeches_per_committee
+
 // The chair calls the vote if the debate runs out of time.
 pub type Caller = player | chair
 pub data Call { tick: Tick, caller: Caller }
@@ -24,6 +27,10 @@ pub type Meeting {
   pub readonly club_shed: Shed,
   pub readonly rival: Rival,
   pub readonly speech: Speech,
+  pub readonly speeches_left: SpeechCount,
+  pub readonly wants_floor: Bool = false,
+  // When each of the player's speeches began.
+  pub readonly player_speeches: List<Tick> = [],
   pub readonly crossings: List<Crossing>,
   pub readonly call: Call? = none,
   pub readonly verdict: Verdict? = none,
@@ -36,8 +43,14 @@ pub type Meeting {
 
   claim council.stand_apart(@councilors)
 
-  // A new speaker rises every five and a half seconds, and sways half of the other councilors.
+  // A new speaker rises every five and a half seconds, and sways half of their listeners.
   claim @speech.began == @now - @now % 110 and @speech.is_heard_by(@councilors.size)
+
+  // The player only ever speaks for the club's shed.
+  claim if @speech.speaker is :player(shed) { shed == @club_shed and @speech.argument is :rally }
+
+  // A request for the floor can always be met, and doesn't outlast the count.
+  claim if @wants_floor { @speeches_left > 0 and @verdict is none }
 
   // The vote is called within a minute, and counted exactly five seconds later.
   claim if @call is some(call) {
@@ -61,6 +74,7 @@ pub fn Meeting.new(
   club_shed: Shed,
   tactics: Tactics,
   seed: u64,
+  speeches_left: SpeechCount = speeches_per_committee,
 ) -> Meeting {
   require not councilors.is_empty()
   proved require council.stand_apart(councilors)
@@ -73,7 +87,9 @@ pub fn Meeting.new(
 
   claim result.now == 0 and result.call is none
   claim result.proposal.shed == proposal and result.amendment.shed == amendment
-  claim result.club_shed == club_shed
+  claim result.club_shed == club_shed and result.speeches_left == speeches_left
+  claim not result.wants_floor and result.player_speeches.is_empty()
+  claim result.speech.speaker is :councilor(_)
 
   // The rival learns nothing from the seed.
   claim result.rival == Rival(tactics, amendment)
@@ -88,6 +104,7 @@ pub fn Meeting.new(
     club_shed,
     rival: Rival(tactics, amendment),
     speech,
+    speeches_left,
     crossings,
     rng,
   }
@@ -99,6 +116,18 @@ pub fn Meeting.call_vote(edit self) {
   claim identical(self, Meeting { ..old self, call: @call })
 
   if @call is none { @call = Call { tick: @now, caller: :player } }
+}
+
+pub fn Meeting.can_ask_for_floor(self) -> Bool {
+  @speeches_left > 0 and not @wants_floor and @verdict is none
+}
+
+// Makes the next speech the player's, if they have one left.
+pub fn Meeting.ask_for_floor(edit self) {
+  claim @wants_floor == (@speeches_left > 0 and @verdict is none)
+  claim identical(self, Meeting { ..old self, wants_floor: @wants_floor })
+
+  if @can_ask_for_floor() { @wants_floor = true }
 }
 
 // The time until the count or, if the vote hasn't been called, until the chair calls it.
@@ -162,6 +191,31 @@ pub fn Meeting.tick(edit self, step: Direction?) {
     }
   }
 
+  // The next speech is the player's exactly when they've asked for it. It's spent and recorded as
+  // it begins, and sways those who are then nearest. Until then, or the count, the request waits.
+  spec player_rises = old @wants_floor and (old @now + 1) % 110 == 0
+  claim if @speech.began == old @now + 1 { (@speech.speaker is :player(_)) == old @wants_floor }
+  claim if player_rises {
+    @speeches_left == old @speeches_left - 1
+      and @player_speeches == old @player_speeches + [@now]
+      and @speech.sways_the_nearest(@councilors, @proposal.shed)
+  } else {
+    @speeches_left == old @speeches_left and @player_speeches == old @player_speeches
+  }
+
+  claim @wants_floor == (old @wants_floor and not player_rises and @verdict is none)
+
+  // The player's speech moves only those whom it swayed, and only one step nearer the club's shed.
+  claim if old @speech.speaker is :player(_) {
+    every seat in 0..@councilors.size {
+      (from, to) = ((old @councilors)[seat].ideal, @councilors[seat].ideal)
+      to == from
+        or ((old @speech).swayed.has(seat)
+          and from.steps_to(to) == 1
+          and to.steps_to(@club_shed) == from.steps_to(@club_shed) - 1)
+    }
+  }
+
   // The record keeps what it had, and gains exactly this tick's changes of side.
   claim old @crossings.size <= @crossings.size
     and @crossings[..old @crossings.size] == old @crossings
@@ -181,12 +235,23 @@ pub fn Meeting.tick(edit self, step: Direction?) {
   @proposal.tick(step)
 
   @speech.sway(edit @councilors, @now)
-  if @speech.is_over(@now) { @speech = Speech(@now, @councilors.size, edit @rng) }
+  if @speech.is_over(@now) {
+    if @wants_floor {
+      @speech = Speech.by_player(@now, @councilors, @proposal.shed, @club_shed, edit @rng)
+      @player_speeches.push(@now)
+      @speeches_left -= 1
+      @wants_floor = false
+    } else {
+      @speech = Speech(@now, @councilors.size, edit @rng)
+    }
+  }
+
   @crossings.append(council.canvass(edit @councilors, @proposal.shed, @amendment.shed, @now))
 
   if @call is some(call) {
     if @now == call.tick + countdown_ticks {
       @verdict = if council.has_majority(@councilors) { :carried } else { :lost }
+      @wants_floor = false
     }
   } else if @now == debate_ticks {
     @call = Call { tick: @now, caller: :chair }

@@ -127,3 +127,48 @@ test "two meetings can look alike although their speeches differ, and the rival 
   expect one.speech != other.speech
   expect rival_sees_only_the_map(one, other, :smaller, :bigger)
 }
+
+test "a request makes the next speech the player's, and spends it as it begins" {
+  var meeting = hung_meeting()
+  meeting.wait(each(0, 109))
+  meeting.ask_for_floor()
+  meeting.wait(109 - meeting.now)
+  expect meeting.speech.speaker is :councilor(_) and meeting.speeches_left == 2
+
+  meeting.wait(1)
+  expect meeting.speech.speaker == :player(club_shed) and meeting.speeches_left == 1
+  meeting.wait(110)
+  expect meeting.speech.speaker is :councilor(_) and meeting.speeches_left == 1
+}
+
+test "however often the player asks, they make only the speeches that they have left" {
+  left = each(0, 1, 2)
+  councilors = [sized(2), sized(10), sized(20)].map(ideal => Councilor { ideal })
+  var meeting = Meeting(councilors, sized(6), sized(14), club_shed, asleep, seed, left)
+  while meeting.verdict is none {
+    meeting.ask_for_floor()
+    meeting.tick(none)
+  }
+
+  expect meeting.player_speeches == [110, 220][..left] and meeting.speeches_left == 0
+}
+
+test "a request lapses at the count, unless the speech is due by that very tick" {
+  (call_at, speeches_left) = each((9, 2), (10, 1), (11, 1))
+  var meeting = hung_meeting()
+  meeting.wait(call_at)
+  meeting.call_vote()
+  meeting.ask_for_floor()
+  meeting.wait(100)
+  meeting.ask_for_floor()
+  expect meeting.speeches_left == speeches_left and not meeting.wants_floor
+}
+
+test "a step on the tick when the player rises counts toward who is nearest" {
+  var meeting = hung_meeting()
+  meeting.ask_for_floor()
+  meeting.wait(109)
+  (step, nearest) = each((Direction.cheaper, 0), (Direction.bigger, 1))
+  meeting.tick(step)
+  expect meeting.speech.swayed == [nearest]
+}

@@ -67,3 +67,12 @@ test "the minutes say when the chair ran out of patience" {
   expect of(played).last() == Minute { tick: 1200, text: "Time called" }
   expect ticks.clock(1200) == "1:00.0"
 }
+
+test "the minutes say when the player spoke" {
+  var played = meeting_after([])
+  played.ask_for_floor()
+  while played.now < 110 { played.tick(none) }
+  played.call_vote()
+  expect of(played).last_items(2)
+    == [Minute { tick: 110, text: "You speak" }, Minute { tick: 110, text: "Vote called" }]
+}
