@@ -1,7 +1,7 @@
 // The bodies that have to approve the shed, in order. Each has a sharper rival than the last.
 import random
 import ./council
-import ./meeting { Meeting }
+import ./meeting { Meeting, SpeechCount }
 import ./rival { Tactics }
 import ./sheds { Shed }
 
@@ -52,14 +52,22 @@ pub type StageNumber = Int where 0 <= it < stages.size
 pub const first_proposal = Shed { size: 23, cost: 15 }
 const opening_amendment = Shed { size: 12, cost: 8 }
 
-pub fn Stage.open_meeting(self, proposal: Shed, club_shed: Shed, edit rng: random.Rng) -> Meeting {
+pub fn Stage.open_meeting(
+  self,
+  proposal: Shed,
+  club_shed: Shed,
+  speeches_left: SpeechCount,
+  edit rng: random.Rng,
+) -> Meeting {
   claim result.councilors.size == @seats and result.rival.tactics == @tactics
   claim result.now == 0 and result.call is none and result.club_shed == club_shed
   claim result.proposal.shed == proposal and result.amendment.shed == Shed { size: 12, cost: 8 }
+  claim result.speeches_left == speeches_left and result.player_speeches.is_empty()
+  claim not result.wants_floor
 
   // Nobody has a side beforehand, so nobody can be minuted as deserting at the opening.
   claim every crossing in result.crossings { crossing.from is :undecided }
 
   councilors = council.convene(@seats, edit rng)
-  Meeting(councilors, proposal, opening_amendment, club_shed, @tactics, rng.next())
+  Meeting(councilors, proposal, opening_amendment, club_shed, @tactics, rng.next(), speeches_left)
 }

@@ -2,7 +2,7 @@
 import random
 import ./agenda { StageNumber }
 import ./club { Club }
-import ./meeting { Meeting }
+import ./meeting { Meeting, SpeechCount, speeches_per_committee }
 import ./motion
 import ./score { Award }
 import ./sheds { Direction, Shed }
@@ -19,6 +19,8 @@ pub type App {
   pub readonly meeting: Meeting,
   // Keys can arrive faster than the speed limit, so they wait here.
   queued_steps: List<Direction> = [],
+  // How many speeches the player made in this committee's earlier meetings.
+  earlier_speeches: ProofOnly<Int> = proof_only(0),
   club: Club,
   rng: random.Rng,
 }
@@ -40,6 +42,10 @@ pub type App {
     @awards[@stage] == Award.of(@meeting, @defeats_in_committee)
   }
 
+  // However often a committee meets, it allows the player two speeches in all.
+  claim @earlier_speeches >= 0
+    and @earlier_speeches + @meeting.player_speeches.size + @meeting.speeches_left == 2
+
   // Only the last committee's vote builds the shed.
   claim if @screen is :finale { @stage == 4 and @meeting.verdict == :carried }
 
@@ -49,7 +55,7 @@ pub fn App.new(seed: Int, named_shed: Shed? = none) -> App {
   claim result.defeats_in_committee == 0 and result.meeting.proposal.shed == agenda.first_proposal
 
   var rng = random.new(seed), club = Club(seed, named_shed)
-  meeting = agenda.stages[0].open_meeting(agenda.first_proposal, club.choose_shed(), edit rng)
+  meeting = next_meeting([], club.choose_shed(), speeches_per_committee, edit rng)
   App { meeting, club, rng }
 }
 
@@ -77,10 +83,16 @@ pub fn App.steer(edit self, direction: Direction) {
   }
 }
 
-// The game may do just these two things to a meeting, so a meeting's own claims hold in the game.
+// The game may do just these three things to a meeting, so a meeting's own claims hold in the game.
 spec fn after_call(before: Meeting) -> Meeting {
   var after = copy before
   after.call_vote()
+  after
+}
+
+spec fn after_request(before: Meeting) -> Meeting {
+  var after = copy before
+  after.ask_for_floor()
   after
 }
 
@@ -97,6 +109,12 @@ pub fn App.call_vote(edit self) {
   claim @meeting.now == old @meeting.now
 
   @meeting.call_vote()
+}
+
+pub fn App.ask_for_floor(edit self) {
+  claim identical(self, App { ..old self, meeting: after_request(old @meeting) })
+
+  @meeting.ask_for_floor()
 }
 
 pub fn App.tick(edit self) {
@@ -186,6 +204,14 @@ pub fn App.proceed(edit self) {
 
   claim if old @screen is :finale { @awards.is_empty() } else { @awards == old @awards }
 
+  // A defeat gives no speech back, and no request is carried over.
+  claim if @screen is :briefing {
+    @meeting.speeches_left
+        == if old @meeting.verdict == :lost { old @meeting.speeches_left } else { 2 }
+      and @meeting.player_speeches.is_empty()
+      and not @meeting.wants_floor
+  }
+
   // The club wants one shed for the whole game.
   claim if old @screen is not :finale { @meeting.club_shed == old @meeting.club_shed }
 
@@ -193,30 +219,49 @@ pub fn App.proceed(edit self) {
   match @screen {
     :briefing | :playing | :paused => @screen = :playing
     :verdict => @screen = :minutes
-    :minutes if not @is_carried() => {
-      @defeats += 1
-      @defeats_in_committee += 1
-      @brief(@stage, @meeting.club_shed)
-    }
+    :minutes if not @is_carried() => @try_again()
     :minutes => if StageNumber.of(@stage + 1) is some(next) {
-      @defeats_in_committee = 0
-      @brief(next, @meeting.club_shed)
+      @go_on_to(next)
     } else {
       @screen = :finale
     }
-    :finale => {
-      @defeats = 0
-      @defeats_in_committee = 0
-      @awards.clear()
-      club_shed = @club.choose_shed()
-      @brief(0, club_shed)
-    }
+    :finale => @start_over()
   }
 }
 
-fn App.brief(edit self, stage: StageNumber, club_shed: Shed) {
-  @stage = stage
-  proposal = @awards.last()?.shed else agenda.first_proposal
-  @meeting = agenda.stages[stage].open_meeting(proposal, club_shed, edit @rng)
+fn App.try_again(edit self) {
+  require @meeting.verdict == :lost
+
+  @defeats += 1
+  @defeats_in_committee += 1
+  @earlier_speeches = proof_only(@earlier_speeches + @meeting.player_speeches.size)
+  @meeting = next_meeting(@awards, @meeting.club_shed, @meeting.speeches_left, edit @rng)
   @screen = :briefing
+}
+
+fn App.go_on_to(edit self, stage: StageNumber) {
+  require stage == @awards.size
+
+  @stage = stage
+  @defeats_in_committee = 0
+  @earlier_speeches = proof_only(0)
+  @meeting = next_meeting(@awards, @meeting.club_shed, speeches_per_committee, edit @rng)
+  @screen = :briefing
+}
+
+// Only the club and the random numbers carry on, so that the next game is a different one.
+fn App.start_over(edit self) {
+  meeting = next_meeting([], @club.choose_shed(), speeches_per_committee, edit @rng)
+  self = App { meeting, club: @club, rng: @rng }
+}
+
+// Opens a meeting of the first committee that hasn't carried, at the last shed that was.
+fn next_meeting(
+  awards: [Award],
+  club_shed: Shed,
+  speeches_left: SpeechCount,
+  edit rng: random.Rng,
+) -> Meeting {
+  proposal = awards.last()?.shed else agenda.first_proposal
+  agenda.stages[awards.size].open_meeting(proposal, club_shed, speeches_left, edit rng)
 }

@@ -38,7 +38,7 @@ test "a win moves on a stage, and a defeat repeats it with a new council" {
 test "a meeting that opens on the amendment's own shed starts with everyone undecided" {
   var app = App(1)
   app.awards = [Award { shed: Shed { size: 12, cost: 8 }, club_shed, defeats: 0 }]
-  app.brief(1, club_shed)
+  app.go_on_to(1)
   expect app.meeting.councilors.all(councilor => councilor.side is :undecided)
   expect app.attend(dodges: true)
 }

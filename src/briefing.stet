@@ -48,6 +48,12 @@ fn legend(club_shed: Shed) {
     "The Cycling Club wants {club_shed.description()}. A win earns 100 points, less 5",
   )
   ui.label("   a step from there and 10 a defeat in that committee, but never below 0.")
+  explain(
+    "f ",
+    palette.heading,
+    "Take the floor, twice a committee. The next speech is yours, and draws",
+  )
+  ui.label("   the half of the councilors who are nearest to you toward the ().")
 }
 
 fn explain(symbol: Str, style: Style, meaning: Str) {

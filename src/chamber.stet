@@ -27,7 +27,12 @@ pub fn show(meeting: Meeting, worth: Award, awards: [Award]) {
     })
   })
 
-  ui.row(padding: (1, 0), () => ui.label(stakes(worth, awards), style: palette.heading))
+  ui.row(padding: (1, 0), () => {
+    ui.label(stakes(worth, awards), style: palette.heading)
+    ui.spacer()
+    floor_label(meeting)
+  })
+
   speech_line(meeting.speech)
   status_line(meeting)
 }
@@ -77,6 +82,15 @@ fn tally(councilors: [Councilor]) {
 
 fn stakes(worth: Award, awards: [Award]) -> Text {
   "Worth {worth.points()} · Score {score.total(awards)}"
+}
+
+fn floor_label(meeting: Meeting) {
+  left = "{meeting.speeches_left.with_noun("speech", "speeches")} left"
+  if meeting.wants_floor {
+    ui.label("You're next to speak · {left}", style: palette.heading)
+  } else {
+    ui.label("You're not next to speak · {left}")
+  }
 }
 
 fn speech_line(speech: Speech) {

@@ -79,16 +79,20 @@ fn play(edit app: App) {
   }
 
   if is_pressed(:char(' ')) { app.call_vote() }
+  if is_pressed(:char('f')) { app.ask_for_floor() }
   if is_pressed(:char('p')) { app.pause() }
   if ui.every("tick", ticks.length) { app.tick() }
 }
 
-fn key_help(app: App) -> Str {
+fn key_help(app: App) -> Text {
   match app.screen {
     :briefing => "Enter open the meeting"
     :paused => "PAUSED · Enter resume"
-    :playing if app.meeting.call is none => "Arrows steer · Space call the vote · p pause"
-    :playing => "Arrows steer · p pause"
+    :playing => {
+      call = if app.meeting.call is none { " · Space call the vote" } else { "" }
+      floor = if app.meeting.can_ask_for_floor() { " · f take the floor" } else { "" }
+      "Arrows steer{call}{floor} · p pause"
+    }
     :verdict => "Enter read the minutes"
     :minutes if app.is_carried() => "Up and Down scroll · Enter go on"
     :minutes => "Up and Down scroll · Enter try again"

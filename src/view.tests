@@ -342,6 +342,8 @@ test "the score is the sum of what each winning count was worth, and a new game 
   set_time_limit(120s)
   var game = in_debate(each(1, 7)), defeats = 0, score = 0, rows = List<Text>()
   while rows.size < 5 {
+    if rows.size == 4 { game.press("f") }
+
     // Two of the committees are given up at the first try, to bring some defeats.
     if defeats == 0 and rows.size % 2 == 1 {
       game.press(" ")
@@ -366,7 +368,7 @@ test "the score is the sum of what each winning count was worth, and a new game 
   for row in rows { expect game.shows(row) }
 
   game.press("\r\r")
-  expect game.shows("@@ 48 bikes, £8,000")
+  expect game.shows("@@ 48 bikes, £8,000") and game.shows("2 speeches left")
   _ = game.expect_worth(defeats: 0, score: 0)
 }
 
@@ -391,7 +393,7 @@ fn outcome(start: App, size: (Int, Int), keys: Str) -> (Text, Bool) {
   (game.screen(), game.session.has_quit())
 }
 
-test "on every screen, ten capitals match their small letters, and the rest do nothing" {
+test "on every screen, eleven capitals match their small letters, and the rest do nothing" {
   var start = App(7)
   _ = play_until(edit start, each(Screen.all))
   size = each((80, 24), (40, 10))
@@ -400,12 +402,12 @@ test "on every screen, ten capitals match their small letters, and the rest do n
     key = "{capital}"
     after = outcome(start, size, key)
     expect after == outcome(start, size, key.lower_ascii())
-    if not "WASDHJKLPQ".contains(key) { expect after == untouched }
+    if not "WASDHJKLFPQ".contains(key) { expect after == untouched }
   }
 }
 
 const mixed_keys: List<Text> = [left, down, "\x1b[C", "\x1b[A", "p\r", "P\r", " "]
-  + "wasdhjklWASDHJKL".char_list().map(key => "{key}")
+  + "wasdhjklfWASDHJKLF".char_list().map(key => "{key}")
 
 type MixedKey = Int where 0 <= it < mixed_keys.size
 
@@ -485,6 +487,7 @@ test "a win adds what it's worth to the score at the count" {
   game.press("\r")
   expect game.shows("✓  1. Shed Working Party        3 of 5 seats to win    40 points")
   expect game.shows("A win earns 100 points") and game.shows("but never below 0.")
+  expect game.shows("f  Take the floor, twice a committee.")
 }
 
 test "every meeting of the next committee opens at the shed that was just carried" {
@@ -511,4 +514,131 @@ test "a defeat earns nothing, and takes 10 off the committee's next meeting" {
     expect game.shows("LOST") and game.shows("Worth {worth} · Score 0")
     game.open_next_meeting()
   }
+}
+
+fn Game.wait_until(edit self, time: Duration) { @wait(time - ticks.length * @app.meeting.now) }
+
+// Where Abbott, Birch and the rest stand.
+fn Game.ideals(self) -> List<Text> {
+  @app.meeting.councilors.map(councilor => councilor.ideal.description())
+}
+
+// The letters on the screen that have an arrow after them.
+fn Game.arrows(edit self) -> Text {
+  cells = @screen().char_list()
+  var letters = ""
+  for at, cell in cells {
+    if cell is '←' | '→' | '↑' | '↓' { letters.push_char(cells[at - 1].lower_ascii()) }
+  }
+
+  letters
+}
+
+test "f makes the next speech the player's, once however often it's pressed" {
+  var game = for_the_club()
+  expect game.shows("You're not next to speak · 2 speeches left") and game.shows("f take the floor")
+  game.tap("f", 3)
+  expect game.shows("You're next to speak · 2 speeches left") and not game.shows("f take the floor")
+
+  game.wait_until(5500ms)
+  expect game.shows("0:05.5 You speak") and game.shows(" You: “") and game.arrows() == "ad"
+  expect game.shows("You're not next to speak · 1 speech left") and game.shows("f take the floor")
+  [abbott, birch, cobb, desai, ellis] = game.ideals() else panic("five seats")
+  expect abbott == "40 bikes, £6,000" and desai == "42 bikes, £3,000"
+
+  game.wait_until(10500ms)
+  expect game.ideals() == ["40 bikes, £4,500", birch, cobb, "40 bikes, £3,000", ellis]
+  game.wait_until(11s)
+  expect game.shows(" Cllr ") and game.shows("1 speech left")
+}
+
+test "a second speech can follow the first, and a defeat gives neither back" {
+  var game = for_the_club()
+  game.tap("f", 3)
+  game.wait_until(6s)
+  game.press("F")
+  game.wait_until(11s)
+  expect game.shows("0:11.0 You speak") and game.shows("0 speeches left")
+  expect game.app.meeting.speech.swayed.sorted() == [0, 3] and game.arrows() == "a"
+
+  game.wait_until(12s)
+  before = game.screen()
+  game.press("f")
+  expect game.screen() == before and not game.shows("f take the floor")
+  game.wait_until(16500ms)
+  expect game.ideals()[0] == "40 bikes, £3,500" and game.ideals()[3] == "40 bikes, £3,000"
+  expect game.shows(" Cllr ")
+
+  for _ in 0..2 {
+    game.press("f ")
+    game.wait_for_the_count()
+    expect game.shows("LOST")
+    game.open_next_meeting()
+    expect game.shows("0 speeches left") and not game.shows("f take the floor")
+  }
+}
+
+test "those who are nearest as the player begins are swayed, wherever they steer afterward" {
+  var game = for_the_club()
+  game.press("f")
+  game.tap(left, 4)
+  game.tap(down, 1)
+  game.wait_until(5500ms)
+  [_, birch, cobb, desai, ellis] = game.ideals() else panic("five seats")
+  expect game.shows("@@ 40 bikes, £7,500") and birch == "22 bikes, £7,000"
+
+  game.tap(each(left, down, "d"), 10)
+  game.wait_until(10500ms)
+  expect game.ideals() == ["40 bikes, £4,500", "26 bikes, £6,500", cobb, desai, ellis]
+}
+
+test "a request lapses unspent at the count" {
+  var game = for_the_club()
+  game.press(" f")
+  expect game.shows("You're next to speak")
+  game.wait(5s)
+  expect game.shows("LOST") and game.shows("You're not next to speak")
+  game.press("\r")
+  expect game.shows("0:00.0 Abbott") and not game.shows("You speak")
+
+  game.press("\r\r")
+  expect game.shows("Worth 20") and game.shows("You're not next to speak · 2 speeches left")
+  game.wait(5500ms)
+  expect game.shows(" Cllr ")
+}
+
+test "a speech that the count cuts short moves nobody, but is spent" {
+  var game = for_the_club()
+  game.wait(1s)
+  game.press(" f")
+  game.wait_until(5500ms)
+  before = game.ideals()
+  while game.app.screen is :playing {
+    expect game.shows("0:05.5 You speak") and game.arrows() == ""
+    game.wait(ticks.length)
+  }
+
+  expect game.ideals() == before
+  game.open_next_meeting()
+  expect game.shows("1 speech left")
+}
+
+test "a request survives a pause, but can't be made during one" {
+  (keys, speaker) = each(("fp", " You: "), ("pf", " Cllr "))
+  var game = for_the_club()
+  game.press(keys)
+  expect not game.shows("f take the floor")
+  game.wait(10s)
+  game.press("\r")
+  game.wait(5500ms)
+  expect game.shows(speaker)
+}
+
+test "the next committee allows two more speeches" {
+  var game = for_the_club()
+  game.press("f")
+  game.dodge_until_the_count()
+  expect game.shows("CARRIED") and game.shows("1 speech left")
+  game.open_next_meeting()
+  expect game.shows("2 speeches left")
 }

@@ -21,7 +21,7 @@ pub fn award_at(steps: Size, defeats: Size = 0) -> Award {
 
 pub fn opened(stage: Stage, seed: Int) -> Meeting {
   var rng = random.new(seed)
-  stage.open_meeting(agenda.first_proposal, club_shed, edit rng)
+  stage.open_meeting(agenda.first_proposal, club_shed, meeting.speeches_per_committee, edit rng)
 }
 
 const corners = [
