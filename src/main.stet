@@ -10,7 +10,11 @@ import ./app { App }
 import ./club { NamedShed }
 import ./view
 
-// Steer a bicycle shed through the village council.
+// Steer a bicycle shed through the village council, as near as you can to the
+// Cycling Club's shed, (). Each of five committees earns 100 points, less 5 for
+// each step from that shed and 10 for each defeat there, and never below 0.
+// Press f to make the next speech, twice a committee. It draws the nearest half
+// of the councilors toward the club's shed.
 data Options {
   seed: Int?,        // face the same councils each time
   club: NamedShed?,  // name the Cycling Club's shed, as in 40,3000

@@ -81,6 +81,17 @@ test "the club's shed has to be a square, or the screen isn't taken over" {
   ]
 }
 
+test "--help covers the club's shed, the score and the floor" {
+  var help = ""
+  _ = cli.parse<Options>("bikeshed", ["--help"]) catch e {
+    for line in e.help { help.add("{line}\n") }
+  }
+
+  for words in ["--club BIKES,POUNDS", "40,3000", "100 points", "Press f"] {
+    expect help.contains(words)
+  }
+}
+
 // All that's sent to the terminal in the first two seconds of a meeting.
 fn opening_with(seed: Str) -> List<u8> {
   Env.arguments = ["--seed", seed]
