@@ -62,7 +62,13 @@ pub fn App.new(seed: Int, named_shed: Shed? = none) -> App {
 pub fn App.is_carried(self) -> Bool { @meeting.verdict == :carried }
 
 // What carrying would earn now.
-pub fn App.worth(self) -> Award { Award.of(@meeting, @defeats_in_committee) }
+pub fn App.worth(self) -> Award {
+  claim result.shed == @meeting.proposal.shed
+  claim result.points()
+    == score.earned(@meeting.proposal.shed, @meeting.club_shed, @defeats_in_committee)
+
+  Award.of(@meeting, @defeats_in_committee)
+}
 
 // Keeps only the latest step along each axis, so that a held key doesn't build up a backlog.
 pub fn App.steer(edit self, direction: Direction) {

@@ -81,6 +81,10 @@ fn tally(councilors: [Councilor]) {
 }
 
 fn stakes(worth: Award, awards: [Award]) -> Text {
+  spec points = score.earned(worth.shed, worth.club_shed, worth.defeats)
+  spec sum = awards.sum(award => score.earned(award.shed, award.club_shed, award.defeats))
+  claim result == "Worth {points} · Score {sum}"
+
   "Worth {worth.points()} · Score {score.total(awards)}"
 }
 

@@ -61,6 +61,11 @@ pub fn Shed.direction_to(self, goal: Shed) -> Direction? {
     @neighbor(direction) is some(next) and next.steps_to(goal) == @steps_to(goal) - 1
   }
 
+  // It's along the axis with farther to go, and along the size if they're equal.
+  claim if result is some(direction) {
+    (direction is :smaller | :bigger) == ((goal.size - @size).abs() >= (goal.cost - @cost).abs())
+  }
+
   if self == goal { return none }
   (across, up) = (goal.size - @size, goal.cost - @cost)
   if across.abs() >= up.abs() {

@@ -29,6 +29,9 @@ fn main() {
   wait_for(terminal, edit screen, "THE BICYCLE SHED VOTE")
   terminal.add("\r\x1b[D".bytes)
   wait_for(terminal, edit screen, "@@ 46 bikes")
+  wait_for(terminal, edit screen, "Worth ")
+  terminal.add("f".bytes)
+  wait_for(terminal, edit screen, "0:05.5 You speak")
   terminal.add(" ".bytes)
   wait_for(terminal, edit screen, "VOTE IN")
   wait_for(terminal, edit screen, " seats.")
