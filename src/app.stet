@@ -53,6 +53,7 @@ pub fn App.new(seed: Int, named_shed: Shed? = none) -> App {
   claim result.screen is :briefing and result.stage == 0 and result.defeats == 0
   claim result.meeting.now == 0 and result.meeting.call is none
   claim result.defeats_in_committee == 0 and result.meeting.proposal.shed == agenda.first_proposal
+  claim result.meeting.speeches_left == 2 and not result.meeting.wants_floor
 
   var rng = random.new(seed), club = Club(seed, named_shed)
   meeting = next_meeting([], club.choose_shed(), speeches_per_committee, edit rng)
