@@ -1,11 +1,16 @@
 # The Bicycle Shed Vote
 A terminal game. The village council is deciding the size and cost of a bicycle shed, and each
 councilor backs whichever is nearer to their ideal: your proposal, or a rival's amendment. Steer
-across the map, call the vote, and hold more than half of the seats when the countdown ends.
+across the map, call the vote, and hold more than half of the seats when the countdown ends. The
+nearer you get to the shed that the Cycling Club asked for, the more you score.
 
     stet build
     tmp/main
-    tmp/main --seed 7    # the same councils and speeches each time
+    tmp/main --seed 7          # the same club's shed, councils and speeches each time
+    tmp/main --club 40,3000    # the club wants 40 bikes, £3,000 in every game
+
+`--club` takes any square: an even number of bikes from 2 to 50, and a multiple of £500 up to
+£8,500.
 
 It needs a terminal of at least 80 by 24, and can be played without color.
 
@@ -14,19 +19,21 @@ It needs a terminal of at least 80 by 24, and can be played without color.
 |-|-|
 | Arrows, WASD or hjkl | Move your proposal one square |
 | Space | Call the vote, which is counted five seconds later |
+| f | Take the floor, so that the next speech is yours |
 | Enter | Go on to the next screen, or resume |
 | p, q | Pause, quit |
 
-Caps Lock makes no difference. W, A, S, D, H, J, K, L, P and Q do just what their small letters do,
-and mixing the two gains no speed and no extra step. Other capitals do nothing.
+Caps Lock makes no difference. W, A, S, D, H, J, K, L, F, P and Q do just what their small letters
+do, and mixing the two gains no speed and no extra step. Other capitals do nothing.
 
 | On the map | What it is |
 |-|-|
 | `@@` | Your proposal. The dotted ground is nearer to it, and `=` marks a tie. |
 | `##` and `><` | The amendment, and where it's heading |
+| `()` | The Cycling Club's shed |
 | `A+`, `b-`, `c?` | Councilors who are for you, against you and undecided. A capital is a supporter. |
 | `D→` | A councilor who will drift that way when the speech lands |
-| `A@`, `b<`, `#@` | Two things on one square, with a half each |
+| `A@`, `b<`, `#@`, `D)`, `(@` | Two things on one square, with a half each |
 
 Hardly any shed is safe from every amendment, so sitting in the middle seldom works. The rival
 commits to its `><`, and then stops there to redraft. Move to where you'll beat it, and time your
@@ -34,7 +41,23 @@ call so that the count comes before it strikes again. After a minute, the chair 
 you.
 
 The shed has to pass five committees, each with more seats and a sharper rival. After each count,
-the minutes show who deserted you, and when.
+the minutes show who deserted you, and when. The next committee opens with your proposal at the shed
+just carried. After a defeat, it opens where the lost meeting opened.
+
+### The score
+The Cycling Club wants one shed for the whole game, 8 to 12 steps from 26 bikes, £4,500 unless you
+name it. Steps are squares across plus squares up or down. Any majority wins, but a committee that
+carries earns 100 points, less 5 for each step from the club's shed and 10 for each defeat in that
+committee, and never below 0. "Worth" shows what carrying would earn now. Out of 500, the club sends
+a card for 250, and makes you its life president for 400.
+
+### Taking the floor
+Press f, even during the countdown, and the next speech is yours. It sways the half of the
+councilors who are nearest your proposal as you begin, and four seconds later they drift up to three
+squares toward the club's shed. You can steer and call the vote meanwhile.
+
+Each committee allows you two speeches, and a defeat doesn't give them back. One is spent when it
+begins, even if the count cuts it short. If the count comes first, your request lapses unspent.
 
 ## What's proved
 For every meeting, however it's played:
@@ -49,17 +72,27 @@ For every meeting, however it's played:
 - You can call the vote at any time before the chair does. It's counted exactly 100 ticks later,
   and the meeting doesn't change after it.
 - The rival's move depends only on where the motions and councilors stand, whose side each is on,
-  and its own plan and timing. The key that you're pressing and the speeches to come make no
-  difference to it.
+  and its own plan and timing. The key that you're pressing, the speeches to come and the club's
+  shed make no difference to it.
 - A speech begins every 110 ticks, and sways half of its listeners, rounded down. Each of them
   drifts a square its way after 80, 90 and 100 ticks, unless that square is off the map, or a
   colleague holds it just before or after. Nobody else moves, and no two councilors share a square.
+- The next speech is yours exactly when you've asked for the floor with a speech left. It's spent as
+  it begins. A request waits until then, or lapses unspent at the count.
+- Your speech sways the half of the council that's nearest your proposal as you begin, and a tie
+  goes to the earlier seat. It moves nobody else. Each drift is one step nearer the club's shed,
+  along the axis with farther to go, or the size if they're equal.
+- You make two speeches at most to one committee, however often it meets, and each starts with two.
+- The score changes only at a winning count, and when you play again. That count adds what the
+  proposal is then worth: 100, less 5 a step and 10 a defeat in that committee, and never below 0.
+- The club wants one shed for the whole game. Every meeting of a committee opens with your proposal
+  at the shed that the one before carried, or for the first, where the game began.
 - The meeting's record gains every change of side, once and with its tick, and nothing else. No
   entry is lost or altered.
 - Going on from a count leads to the minutes. From there, a win moves the shed on by one committee,
   and a defeat repeats the same one. Only a win at the last builds the shed.
 - A pause leaves the meeting as it is, and resuming goes back to it. The game changes a meeting only
-  by playing its next tick, or by passing on your call of the vote.
+  by playing its next tick, or by passing on your call of the vote or your request for the floor.
 - A steering key joins the line of waiting steps, or takes the place of the one along its axis. A
   step leaves the line only when its turn comes, or when you go on to another screen.
 
@@ -72,24 +105,31 @@ For what you read, the proofs go as far as the words and colors that are handed 
 - The status line has your color exactly when a count would carry the proposal. Until the count it
   says "You have a majority." at just those times, and otherwise how many votes you're short. After
   the count it gives the true result.
+- "Worth" and "Score" follow the rule for points, for the sheds and defeats that they're given.
 - Each direction's arrow points the way that a step in that direction goes on the map.
 
 ## What's only tested
 - **That all of this reaches the screen.** Whole meetings of all five committees are drawn. The
   minute book is compared with a clerk's own notes, each square of the map with its legend, and the
-  figures with the meeting. One test plays a whole game by its keys.
+  figures with the meeting. Whole games are played by their keys, and the ending's score is
+  compared with the "Worth" that was on the screen at each winning count.
 - **Who has an arrow.** The arrows on the map are compared with the drifts that follow.
-- **The rest of the wording:** the councilors' names, how a tick is written as a time, the other
-  entries in the minutes, the seconds and the bar of the countdown, the briefing and the ending.
+- **The rest of the wording:** the councilors' names and that their seats are in alphabetical order,
+  how a tick is written as a time, the other entries in the minutes, the seconds and the bar of the
+  countdown, the speeches left, the help line, the working of the points, the briefing and the
+  ending.
 - **The keys and the clock:** what each key does, that a tick is a twentieth of a second, and that a
   pause or a small terminal stops it. Also that Caps Lock makes no difference, that no mix of keys
   beats five squares a second, that you can steer until the count whoever called the vote, and that
   q quits from every screen.
 - **The seed:** that the same one brings the same meeting, and that each run without one brings a
-  new council.
+  new council. Also that the club's shed makes no difference to a seed's councils and speeches.
+- **Which shed the club wants:** what `--club` accepts, that the game uses it, and that each game
+  draws afresh without it. A shed that's drawn is proved to be 8 to 12 steps from 26 bikes, £4,500.
 - **How hard the game is.** Simulated players check that dodging usually wins and that standing
-  still usually loses. That the rival's list of sheds has every square on it is also only tested.
+  still usually loses, from the game's first proposal and with no speeches of their own. That the
+  rival's list of sheds has every square on it is also only tested.
 
 The proofs are about calls that return. Indexes and arithmetic that the compiler can't show to be
-safe are checked at run time, as is that a new council has room to stand and the rival has a shed to
-aim at.
+safe are checked at run time, as is that a new council has room to stand, the rival has a shed to
+aim at and the club has one to choose.
