@@ -1,10 +1,11 @@
 # Notes
 
 ## Open questions
-- Is my speech spent if it's due on the very tick of the count? For now it is. It begins, as a
-  councilor's does on that tick, and the count cuts it short at once.
-- Should f be offered when the count will come before the next speech? For now it is. The request is
-  taken, I'm shown as next to speak, and it lapses unspent.
+- Should a rematch give back the speeches that I made in the lost meeting? For now it doesn't. The
+  ticket has it open "just as it opened the last time" and run the same way, "speeches and all", but
+  that would let me speak to one committee any number of times, against rule 11. So a rematch opens
+  with the speeches that I have left. The same keys play it the same way until a speech of mine is
+  due that I no longer have. A councilor speaks instead, and from there it may differ.
 
 ## Rules that must always hold
 1. Every councilor backs whichever of my proposal and the amendment is nearer. In a tie, they stay
@@ -24,6 +25,9 @@
 11. I never make more than two speeches to one committee, however often it meets.
 12. My speech moves only those whom it swayed, and each drift takes them one step nearer the club's
     shed.
+13. A rematch opens with the councilors, my proposal and the amendment on the squares where the lost
+    meeting opened, and with everyone on the same side as then.
+14. A defeat costs the same 10 points, whether I go on by r or by Enter.
 
 ## Other rules
 - Only the count decides. A majority may be lost during the countdown and won back, and the vote may
@@ -49,9 +53,11 @@
 - My speech sways half of all the councilors, rounded down: those nearest my proposal as I begin, on
   whichever side. A tie goes to the earlier name. They drift toward the club's shed, the nearest to
   me first, along the axis with farther to go (size, if equal), and stop on reaching it.
-- A speech of mine is spent when it begins, even if the count cuts it short. A request for the floor
-  survives a pause, and lapses unspent at the count. During a pause, with a request waiting or with
-  no speech left, f does nothing.
+- A speech of mine is spent when it begins, even if the count cuts it short. One that's due on the
+  very tick of the count begins, and is spent.
+- f is offered, and I'm shown as next to speak, even when the count will come first. A request for
+  the floor survives a pause, and lapses unspent at the count. During a pause, with a request
+  waiting or with no speech left, f does nothing.
 - The club's shed is drawn from the seed, 8 to 12 steps from 26 bikes, £4,500, and afresh on playing
   again, so it may come up twice running. The rival takes no account of it.
 - `--club` takes any square, written in plain digits with one comma, as in `40,3000`.
@@ -65,7 +71,12 @@
 - An arrow shows a councilor's next drift in the current speech. There's none if the edge, a
   colleague or the count will stop them first.
 - The minutes round a time down to a tenth of a second.
-- A defeat repeats the same committee with a new council, as often as it takes. Nothing is saved.
+- A defeat repeats the same committee, as often as it takes. On its minutes, Enter brings a new
+  council and r a rematch. Both lead to the briefing, and the ending counts the defeat either way.
+  On every other screen, r does nothing and isn't offered. Nothing is saved.
+- A rematch is of the meeting that I've just lost, with fresh minutes. The same keys at the same
+  moments play it the same way, so long as I have the speeches left. It uses up no council of the
+  seed: the next is the one that would have come had the first try ended as the rematch did.
 - A meeting stands still while the terminal is too small to show it, or the game is suspended
   by Ctrl-Z. If the game can't keep up, as under a flood of keys that nobody could type, its clock
   slows for both sides, and no tick is left out.
