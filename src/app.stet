@@ -17,6 +17,8 @@ pub type App {
   // One for each committee that has carried, in order.
   pub readonly awards: List<Award> = [],
   pub readonly meeting: Meeting,
+  // That meeting as it opened, for a rematch.
+  opening: Meeting,
   // Keys can arrive faster than the speed limit, so they wait here.
   queued_steps: List<Direction> = [],
   // How many speeches the player made in this committee's earlier meetings.
@@ -57,7 +59,7 @@ pub fn App.new(seed: Int, named_shed: Shed? = none) -> App {
 
   var rng = random.new(seed), club = Club(seed, named_shed)
   meeting = next_meeting([], club.choose_shed(), speeches_per_committee, edit rng)
-  App { meeting, club, rng }
+  App { meeting, opening: meeting, club, rng }
 }
 
 pub fn App.is_carried(self) -> Bool { @meeting.verdict == :carried }
@@ -226,7 +228,9 @@ pub fn App.proceed(edit self) {
   match @screen {
     :briefing | :playing | :paused => @screen = :playing
     :verdict => @screen = :minutes
-    :minutes if not @is_carried() => @try_again()
+    :minutes if not @is_carried() => {
+      @try_again(next_meeting(@awards, @meeting.club_shed, @meeting.speeches_left, edit @rng))
+    }
     :minutes => if StageNumber.of(@stage + 1) is some(next) {
       @go_on_to(next)
     } else {
@@ -236,13 +240,25 @@ pub fn App.proceed(edit self) {
   }
 }
 
-fn App.try_again(edit self) {
+pub fn App.offers_rematch(self) -> Bool { @screen is :minutes and @meeting.verdict == :lost }
+
+// Goes from the minutes of a defeat to the briefing for that same meeting. The speeches that the
+// player made in it stay spent, since a committee allows only two.
+pub fn App.ask_for_rematch(edit self) {
+  if @offers_rematch() {
+    @try_again(@opening.with_speeches_left(@meeting.speeches_left))
+  }
+}
+
+// Counts the defeat, and has the same committee hold this meeting next.
+fn App.try_again(edit self, take next: Meeting) {
   require @meeting.verdict == :lost
 
   @defeats += 1
   @defeats_in_committee += 1
   @earlier_speeches = proof_only(@earlier_speeches + @meeting.player_speeches.size)
-  @meeting = next_meeting(@awards, @meeting.club_shed, @meeting.speeches_left, edit @rng)
+  @meeting = next
+  @opening = @meeting
   @screen = :briefing
 }
 
@@ -253,13 +269,14 @@ fn App.go_on_to(edit self, stage: StageNumber) {
   @defeats_in_committee = 0
   @earlier_speeches = proof_only(0)
   @meeting = next_meeting(@awards, @meeting.club_shed, speeches_per_committee, edit @rng)
+  @opening = @meeting
   @screen = :briefing
 }
 
 // Only the club and the random numbers carry on, so that the next game is a different one.
 fn App.start_over(edit self) {
   meeting = next_meeting([], @club.choose_shed(), speeches_per_committee, edit @rng)
-  self = App { meeting, club: @club, rng: @rng }
+  self = App { meeting, opening: meeting, club: @club, rng: @rng }
 }
 
 // Opens a meeting of the first committee that hasn't carried, at the last shed that was.

@@ -1,7 +1,8 @@
-import ./council
+import ./council { Councilor }
 import ./dodging { refuge }
 import ./sheds { Shed }
-import ./watching { club_shed }
+import ./speech { Speech }
+import ./watching { club_shed, wander }
 
 // Plays from a briefing until the screen after the minutes, and returns whether the shed passed.
 fn App.attend(edit self, dodges: Bool) -> Bool {
@@ -33,6 +34,85 @@ test "a win moves on a stage, and a defeat repeats it with a new council" {
   expect not app.attend(dodges: false)
   expect app.stage == 1 and app.screen is :briefing
   expect app.meeting.now == 0 and app.meeting.councilors != first_council
+}
+
+// Plays from a briefing until the minutes, as a player who calls the vote from the humblest shed.
+fn App.lose(edit self) {
+  @proceed()
+  while @screen is :playing {
+    step = @meeting.proposal.shed.direction_to(Shed { size: 0, cost: 0 })
+    if step is some(direction) { @steer(direction) } else { @call_vote() }
+    @tick()
+  }
+
+  @proceed()
+  expect not @is_carried()
+}
+
+// The two motions, the councilors and the speech at each tick, for a player who tours the map.
+fn App.course(self) -> List<(Shed, Shed, List<Councilor>, Speech)> {
+  var played = copy @meeting, course = List<(Shed, Shed, List<Councilor>, Speech)>()
+  while played.verdict is none {
+    course.push((played.proposal.shed, played.amendment.shed, played.councilors, played.speech))
+    wander(edit played)
+  }
+
+  course
+}
+
+test "a rematch is of the meeting just lost, in any committee and in the next game too" {
+  var app = App(1)
+  for stage in [0, 1, 2, 3, 4, 0] {
+    // The second time round, it's a new council that's lost to.
+    for _ in 0..2 {
+      first_try = app.course()
+      app.lose()
+      app.ask_for_rematch()
+      expect app.screen is :briefing and app.stage == stage and app.course() == first_try
+      app.lose()
+      app.proceed()
+    }
+
+    while not app.attend(dodges: true) {}
+    if app.screen is :finale { app.proceed() }
+  }
+}
+
+test "a rematch uses up no council of the seed, however it ends" {
+  dodges = each(false, true)
+  var first_try = App(7), rematched = App(7)
+  for _ in 0..each(1, 3) {
+    rematched.lose()
+    rematched.ask_for_rematch()
+  }
+
+  expect first_try.attend(dodges) == dodges and rematched.attend(dodges) == dodges
+  expect rematched.course() == first_try.course()
+}
+
+test "a defeat counts the same before a rematch as before a new council" {
+  var by_enter = App(7, club_shed), by_r = App(7, club_shed)
+  for defeats in 1..=4 {
+    by_enter.lose()
+    by_enter.proceed()
+    by_r.lose()
+    by_r.ask_for_rematch()
+    expect by_r.worth() == by_enter.worth() and by_r.defeats == defeats
+  }
+}
+
+test "a rematch gives back no speech, so a committee never hears more than two" {
+  var app = App(7, club_shed)
+  for (left, made) in [(2, 1), (1, 1), (0, 0), (0, 0)] {
+    expect app.meeting.speeches_left == left
+    app.proceed()
+    app.ask_for_floor()
+    while app.screen is :playing { app.tick() }
+    expect app.meeting.player_speeches.size == made
+    app.proceed()
+    app.ask_for_rematch()
+    expect app.screen is :briefing
+  }
 }
 
 test "a meeting that opens on the amendment's own shed starts with everyone undecided" {

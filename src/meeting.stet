@@ -110,6 +110,13 @@ pub fn Meeting.new(
   }
 }
 
+// The same meeting, for a player who has this many speeches left.
+pub fn Meeting.with_speeches_left(self, speeches_left: SpeechCount) -> Meeting {
+  require not @wants_floor
+
+  Meeting { ..self, speeches_left }
+}
+
 // Starts the countdown. Calling again doesn't restart it.
 pub fn Meeting.call_vote(edit self) {
   claim @call == (old @call else Call { tick: @now, caller: :player })
