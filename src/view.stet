@@ -47,6 +47,7 @@ pub fn show(edit app: App) {
 
 fn page(edit app: App) {
   if app.screen is :playing { play(edit app) } else if is_pressed(:enter) { app.proceed() }
+  if app.offers_rematch() and is_pressed(:char('r')) { app.ask_for_rematch() }
 
   title(agenda.stages[app.stage])
   match app.screen {
@@ -95,7 +96,7 @@ fn key_help(app: App) -> Text {
     }
     :verdict => "Enter read the minutes"
     :minutes if app.is_carried() => "Up and Down scroll · Enter go on"
-    :minutes => "Up and Down scroll · Enter try again"
+    :minutes => "Up and Down scroll · Enter new council · r same council"
     :finale => "Enter play again"
   }
 }

@@ -295,7 +295,7 @@ fn Game.expect_minutes(edit self) -> Bool {
   ayes = screen.count("Aye ")
   is_won = 2 * ayes > seats
   expect screen.contains("{if is_won { "CARRIED" } else { "LOST" }}, with {ayes} of {seats} seats.")
-  expect screen.contains(if is_won { "Enter go on" } else { "Enter try again" })
+  expect screen.contains(if is_won { "Enter go on" } else { "Enter new council" })
   expect screen.contains(" points. Score ") == is_won
   expect not screen.contains("…")
   is_won
@@ -467,13 +467,17 @@ test "a meeting shows what carrying would earn now" {
   expect game.shows("Worth 100 · Score 0")
 }
 
-// The first committee's count, at 30 bikes, £6,500.
+// Plays seed 7's first meeting until its count, at 30 bikes, £6,500.
+fn Game.win_the_working_party(edit self) {
+  @press(" ")
+  @tap(left, 9)
+  @tap(down, 3)
+  @wait_for_the_count()
+}
+
 fn after_first_win() -> Game {
   var game = for_the_club()
-  game.press(" ")
-  game.tap(left, 9)
-  game.tap(down, 3)
-  game.wait_for_the_count()
+  game.win_the_working_party()
   game
 }
 
@@ -641,4 +645,153 @@ test "the next committee allows two more speeches" {
   expect game.shows("CARRIED") and game.shows("1 speech left")
   game.open_next_meeting()
   expect game.shows("2 speeches left")
+}
+
+// Calls the vote as the meeting opens, doesn't steer, and goes on to the minutes.
+fn Game.lose_at_once(edit self) {
+  @press(" ")
+  @wait_for_the_count()
+  @press("\r")
+  expect @shows("Roll call") and @shows("LOST")
+}
+
+// Goes from the minutes of a defeat, past the briefing, to the opening of the rematch.
+fn Game.open_rematch(edit self) {
+  @press("r")
+  @press("\r")
+}
+
+const first_council: List<Text> = [
+  "46 bikes, £6,000",
+  "22 bikes, £8,500",
+  "18 bikes, £3,000",
+  "42 bikes, £3,000",
+  "20 bikes, £6,000",
+]
+
+test "r on the minutes of a defeat leads to the briefing, and then to the same meeting" {
+  var game = for_the_club()
+  opening = game.screen()
+  game.lose_at_once()
+  expect game.shows("with 0 of 5 seats.")
+  expect game.shows(" Up and Down scroll · Enter new council · r same council · q quit")
+
+  game.press(each("r", "R"))
+  game.expect_briefing(0)
+  game.press("\r")
+  expect game.ideals() == first_council
+  expect game.shows("@@ 48 bikes, £8,000") and game.shows("## 26 bikes, £4,500")
+  expect game.shows("Cllr Cobb: “It was my late spaniel's dearest wish.”")
+  expect game.shows("The chair calls the vote in 60 s.")
+  expect game.shows("Ayes 1 of 5") and game.shows("Worth 20 · Score 0")
+  expect game.screen() == opening.replace("Worth 30", "Worth 20")
+}
+
+test "a rematch that's played the same way has the same minutes, and not both meetings'" {
+  var game = for_the_club()
+  game.wait_for_the_count()
+  game.press("\r")
+  first_try = game.screen()
+  for line in [
+    "0:04.5 Abbott deserts",
+    "0:10.0 Abbott joins",
+    "0:12.4 Abbott deserts",
+    "1:00.0 Time called",
+    "Motion lost",
+    "Abbott deserted 2 times",
+  ] {
+    expect first_try.contains(line)
+  }
+
+  game.open_rematch()
+  game.wait_for_the_count()
+  game.press("\r")
+  expect game.screen() == first_try
+}
+
+test "a rematch that's won earns 10 less, and leads to the council that a first win does" {
+  var game = for_the_club(), first_try = after_first_win()
+  game.lose_at_once()
+  game.open_rematch()
+  game.win_the_working_party()
+  expect game.shows("CARRIED, with 3 of 5 seats.") and game.shows("@@ 30 bikes, £6,500")
+  expect game.shows("Worth 30 · Score 30")
+
+  game.open_next_meeting()
+  first_try.open_next_meeting()
+  expect game.shows("Amenities Subcommittee") and game.shows("Worth 40 · Score 30")
+  expect game.ideals() == first_try.ideals()
+  [abbott, _, _, _, _, _, gale] = game.ideals() else panic("seven seats")
+  expect abbott == "10 bikes, £3,500" and gale == "6 bikes, £1,000"
+}
+
+test "each defeat can be followed by a rematch, and takes 10 off it" {
+  var game = for_the_club()
+  for worth in [20, 10, 0, 0] {
+    game.lose_at_once()
+    game.open_rematch()
+    expect game.shows("Worth {worth} · Score 0") and game.ideals() == first_council
+  }
+}
+
+test "Enter after a rematch brings the seed's second council, and r is then for that one" {
+  var game = for_the_club()
+  game.lose_at_once()
+  game.open_rematch()
+  game.lose_at_once()
+  game.press("\r\r")
+  second_council = game.ideals()
+  expect second_council[0] == "10 bikes, £3,500" and second_council[4] == "30 bikes, £6,500"
+  expect game.shows("Worth 10 · Score 0")
+
+  game.lose_at_once()
+  game.open_rematch()
+  expect game.ideals() == second_council and game.shows("Worth 0 · Score 0")
+}
+
+test "a rematch in a later committee opens at the shed that was carried" {
+  var game = after_first_win()
+  game.open_next_meeting()
+  council = game.ideals()
+  game.lose_at_once()
+  expect game.shows("with 2 of 7 seats.")
+
+  game.open_rematch()
+  expect game.shows("Amenities Subcommittee") and game.ideals() == council
+  expect game.shows("@@ 30 bikes, £6,500") and game.shows("Worth 30 · Score 40")
+}
+
+test "the ending counts a defeat that was followed by r with one that was followed by Enter" {
+  var game = after_first_win()
+  game.open_next_meeting()
+  game.lose_at_once()
+  game.open_rematch()
+  game.lose_at_once()
+  for _ in 0..4 {
+    game.press("\r\r")
+    game.dodge_until_the_count()
+    game.press("\r")
+    expect game.shows("CARRIED")
+  }
+
+  game.press("\r")
+  expect game.shows("You got it through after 2 defeats.")
+}
+
+test "r does nothing, and isn't offered, on any other screen" {
+  var start = App(7, club_shed)
+  if each(false, true) {
+    _ = play_until(edit start, each(Screen.all))
+    expect start.meeting.verdict != :lost
+  } else {
+    var game = for_the_club()
+    game.press(" ")
+    game.wait_for_the_count()
+    expect game.shows("LOST")
+    start = game.app
+  }
+
+  untouched = outcome(start, (80, 24), "")
+  expect outcome(start, (80, 24), each("r", "R")) == untouched
+  expect not untouched.0.contains("same council")
 }
