@@ -795,3 +795,76 @@ test "r does nothing, and isn't offered, on any other screen" {
   expect outcome(start, (80, 24), each("r", "R")) == untouched
   expect not untouched.0.contains("same council")
 }
+
+// Plays a meeting with a key before each 70 ms, so that they fall between the ticks, and then
+// calls the vote. Returns each screen up to the minutes, without the points or the speeches left.
+fn Game.record(edit self, keys: [Text]) -> List<Text> {
+  var screens = List<Text>()
+  for key in keys {
+    @press(key)
+    @session.advance(70ms)
+    screens.push(@screen())
+  }
+
+  @press(" ")
+  while @app.screen is :playing {
+    @wait(250ms)
+    screens.push(@screen())
+  }
+
+  @press("\r")
+  screens.push(@screen())
+  screens.map(screen => {
+    lines = screen.lines().filter(line => not line.contains("Worth"))
+    lines.join("\n").replace(" · f take the floor", "")
+  })
+}
+
+// There's time for one speech of the player's at most, so the rematch has one left to repeat it.
+test "the same keys at the same moments play a rematch the same way" (choices: [MixedKey; 20]) {
+  set_time_limit(120s)
+  keys = choices.map(place => "{mixed_keys[place]}")
+  var game = for_the_club()
+  first_try = game.record(keys)
+  if game.shows("CARRIED") { return }
+
+  game.press("r")
+  game.session.advance(35ms)
+  game.press("\r")
+  expect game.record(keys) == first_try
+}
+
+test "a rematch repeats the player's speech if they have one left, and gives none back" {
+  var game = for_the_club(), tries = List<Text>()
+  for speeches in ["2 speeches left", "1 speech left", "0 speeches left"] {
+    expect game.shows(speeches) and game.ideals() == first_council
+    game.press("f")
+    game.wait_until(11s)
+    game.lose_at_once()
+    tries.push(game.screen())
+    game.open_rematch()
+  }
+
+  expect tries[0].contains("0:05.5 You speak") and tries[1] == tries[0]
+  expect not tries[2].contains("You speak")
+}
+
+test "a rematch's minutes open at their end, wherever the last were scrolled to" {
+  var game = in_debate(), tries = List<Text>()
+  for _ in 0..2 {
+    // Laps of the map fill the minutes, and the countdown is spent heading for its edge.
+    while game.app.screen is :playing {
+      lap = [Direction.smaller, :cheaper, :bigger, :dearer]
+      game.app.steer(lap[min(game.app.meeting.now, 1200) / 50 % 4])
+      game.app.tick()
+    }
+
+    game.press("\r")
+    tries.push(game.screen())
+    game.press("\x1b[A".repeat(3))
+    expect not game.shows("Motion lost")
+    game.open_rematch()
+  }
+
+  expect tries[0].contains("1:05.0 Motion lost") and tries[1] == tries[0]
+}
