@@ -48,14 +48,29 @@ pub type App {
   claim @earlier_speeches >= 0
     and @earlier_speeches + @meeting.player_speeches.size + @meeting.speeches_left == 2
 
+  // The meeting that's kept for a rematch is one of this committee's, and hasn't begun.
+  claim is_opening_for(@opening, @stage, @awards) and @opening.club_shed == @meeting.club_shed
+
   // Only the last committee's vote builds the shed.
   claim if @screen is :finale { @stage == 4 and @meeting.verdict == :carried }
+
+spec fn is_opening_for(meeting: Meeting, stage: StageNumber, awards: [Award]) -> Bool {
+  stage <= awards.size
+    and meeting.councilors.size == agenda.stages[stage].seats
+    and meeting.proposal.shed
+      == if stage == 0 { agenda.first_proposal } else { awards[stage - 1].shed }
+    and meeting.now == 0
+    and meeting.call is none
+    and meeting.player_speeches.is_empty()
+    and not meeting.wants_floor
+}
 
 pub fn App.new(seed: Int, named_shed: Shed? = none) -> App {
   claim result.screen is :briefing and result.stage == 0 and result.defeats == 0
   claim result.meeting.now == 0 and result.meeting.call is none
   claim result.defeats_in_committee == 0 and result.meeting.proposal.shed == agenda.first_proposal
   claim result.meeting.speeches_left == 2 and not result.meeting.wants_floor
+  claim identical(result.opening, result.meeting)
 
   var rng = random.new(seed), club = Club(seed, named_shed)
   meeting = next_meeting([], club.choose_shed(), speeches_per_committee, edit rng)
@@ -129,6 +144,7 @@ pub fn App.ask_for_floor(edit self) {
 pub fn App.tick(edit self) {
   claim @stage == old @stage and @defeats == old @defeats
   claim @defeats_in_committee == old @defeats_in_committee
+  claim identical(@opening, old @opening)
 
   // Only a winning count changes the score, and it adds what the proposal is then worth.
   claim if old @meeting.verdict is none and @meeting.verdict == :carried {
@@ -195,6 +211,9 @@ pub fn App.proceed(edit self) {
     identical(@meeting, old @meeting)
   }
 
+  // Each meeting is kept as it opens, until the next one does.
+  claim identical(@opening, if @screen is :briefing { @meeting } else { old @opening })
+
   // Every meeting of a committee opens at the shed that the one before carried.
   claim if @screen is :briefing {
     @meeting.proposal.shed
@@ -245,6 +264,33 @@ pub fn App.offers_rematch(self) -> Bool { @screen is :minutes and @meeting.verdi
 // Goes from the minutes of a defeat to the briefing for that same meeting. The speeches that the
 // player made in it stay spent, since a committee allows only two.
 pub fn App.ask_for_rematch(edit self) {
+  spec is_granted = old @screen is :minutes and old @meeting.verdict == :lost
+  claim if not is_granted { identical(self, old self) }
+
+  // The meeting is as it opened in all but the speeches left, and is kept for another rematch.
+  claim if is_granted {
+    @screen is :briefing
+      and identical(@meeting, (old @opening).with_speeches_left(old @meeting.speeches_left))
+      and identical(@opening, @meeting)
+  }
+
+  // Everyone is on the square and the side where they began, and no speech is given back.
+  claim if is_granted {
+    @meeting.councilors == old @opening.councilors
+      and @meeting.proposal == old @opening.proposal
+      and @meeting.amendment == old @opening.amendment
+      and @meeting.speeches_left == old @meeting.speeches_left
+  }
+
+  // The defeat counts just as it does before a new council.
+  claim if is_granted {
+    @defeats == old @defeats + 1 and @defeats_in_committee == old @defeats_in_committee + 1
+  }
+
+  // No points are taken from the score, and no council from the seed.
+  claim @stage == old @stage and @awards == old @awards
+  claim identical(@rng, old @rng) and identical(@club, old @club)
+
   if @offers_rematch() {
     @try_again(@opening.with_speeches_left(@meeting.speeches_left))
   }
@@ -253,6 +299,9 @@ pub fn App.ask_for_rematch(edit self) {
 // Counts the defeat, and has the same committee hold this meeting next.
 fn App.try_again(edit self, take next: Meeting) {
   require @meeting.verdict == :lost
+  proved require is_opening_for(next, @stage, @awards)
+  proved require next.club_shed == @meeting.club_shed
+  proved require next.speeches_left == @meeting.speeches_left
 
   @defeats += 1
   @defeats_in_committee += 1

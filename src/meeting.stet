@@ -114,6 +114,9 @@ pub fn Meeting.new(
 pub fn Meeting.with_speeches_left(self, speeches_left: SpeechCount) -> Meeting {
   require not @wants_floor
 
+  claim result.speeches_left == speeches_left
+  claim identical(self, Meeting { ..result, speeches_left: @speeches_left })
+
   Meeting { ..self, speeches_left }
 }
 
