@@ -21,10 +21,11 @@ It needs a terminal of at least 80 by 24, and can be played without color.
 | Space | Call the vote, which is counted five seconds later |
 | f | Take the floor, so that the next speech is yours |
 | Enter | Go on to the next screen, or resume |
+| r | On the minutes of a defeat, face the same council again |
 | p, q | Pause, quit |
 
-Caps Lock makes no difference. W, A, S, D, H, J, K, L, F, P and Q do just what their small letters
-do, and mixing the two gains no speed and no extra step. Other capitals do nothing.
+Caps Lock makes no difference. W, A, S, D, H, J, K, L, F, R, P and Q do just what their small
+letters do, and mixing the two gains no speed and no extra step. Other capitals do nothing.
 
 | On the map | What it is |
 |-|-|
@@ -43,6 +44,15 @@ you.
 The shed has to pass five committees, each with more seats and a sharper rival. After each count,
 the minutes show who deserted you, and when. The next committee opens with your proposal at the shed
 just carried. After a defeat, it opens where the lost meeting opened.
+
+### A rematch
+On the minutes of a lost meeting, Enter brings a new council, and r brings back the one that you've
+just lost to. After the briefing, that meeting opens again with fresh minutes, and the same keys at
+the same moments play it the same way. You can ask as often as you lose, and it uses up no council
+of the seed.
+
+The defeat counts either way. Any speeches that you made stay spent, so a rematch can only repeat
+one of yours if you still have one left.
 
 ### The score
 The Cycling Club wants one shed for the whole game, 8 to 12 steps from 26 bikes, £4,500 unless you
@@ -91,6 +101,11 @@ For every meeting, however it's played:
   entry is lost or altered.
 - Going on from a count leads to the minutes. From there, a win moves the shed on by one committee,
   and a defeat repeats the same one. Only a win at the last builds the shed.
+- A rematch is granted on the minutes of any defeat, and nowhere else. It opens just as the lost
+  meeting did, with the councilors and both motions on the same squares and everyone on the same
+  side, except that your speeches stay spent. It draws nothing from the seed.
+- A defeat counts once, against its committee and in the game's total, whether a rematch or a new
+  council follows.
 - A pause leaves the meeting as it is, and resuming goes back to it. The game changes a meeting only
   by playing its next tick, or by passing on your call of the vote or your request for the floor.
 - A steering key joins the line of waiting steps, or takes the place of the one along its axis. A
@@ -124,6 +139,9 @@ For what you read, the proofs go as far as the words and colors that are handed 
   q quits from every screen.
 - **The seed:** that the same one brings the same meeting, and that each run without one brings a
   new council. Also that the club's shed makes no difference to a seed's councils and speeches.
+- **How a rematch plays out:** that the same keys at the same moments bring the same screens and
+  minutes while you have the speeches left, and that the next council is the one that would have
+  followed the first try.
 - **Which shed the club wants:** what `--club` accepts, that the game uses it, and that each game
   draws afresh without it. A shed that's drawn is proved to be 8 to 12 steps from 26 bikes, £4,500.
 - **How hard the game is.** Simulated players check that dodging usually wins and that standing
