@@ -393,6 +393,7 @@ fn outcome(start: App, size: (Int, Int), keys: Str) -> (Text, Bool) {
   (game.screen(), game.session.has_quit())
 }
 
+// The minutes here are those of a win. On those of a defeat, R asks for a rematch.
 test "on every screen, eleven capitals match their small letters, and the rest do nothing" {
   var start = App(7)
   _ = play_until(edit start, each(Screen.all))
