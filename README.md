@@ -70,6 +70,10 @@ Each committee allows you two speeches, and a defeat doesn't give them back. One
 begins, even if the count cuts it short. If the count comes first, your request lapses unspent.
 
 ## What's proved
+The game's clock runs in ticks, twenty to a second. The proofs cover what each tick and each of your
+actions does to the game. That the keys and the clock set those off at the right times is only
+tested.
+
 For every meeting, however it's played:
 - Each councilor backs the nearer of the proposal and the amendment, and keeps their side in a tie.
 - The proposal is carried exactly when more than half of all the seats back it at the count.
@@ -78,15 +82,16 @@ For every meeting, however it's played:
   amendment steps toward its aim.
 - The rival keeps its aim until it has arrived, and has redrafted for its whole time. It then picks
   the shed that would leave you the fewest votes, of those that aren't too close to yours. How
-  close it may aim, and how long it redrafts, depend on the committee.
+  close it may aim, and how long it redrafts, depend on the committee. That the game gives each
+  committee its own rival's settings is neither proved nor tested.
 - You can call the vote at any time before the chair does. It's counted exactly 100 ticks later,
   and the meeting doesn't change after it.
 - The rival's move depends only on where the motions and councilors stand, whose side each is on,
   and its own plan and timing. The key that you're pressing, the speeches to come and the club's
   shed make no difference to it.
-- A speech begins every 110 ticks, and sways half of its listeners, rounded down. Each of them
-  drifts a square its way after 80, 90 and 100 ticks, unless that square is off the map, or a
-  colleague holds it just before or after. Nobody else moves, and no two councilors share a square.
+- A speech begins every 110 ticks, and sways half of its listeners, rounded down. After 80, 90 and
+  100 ticks, each of those drifts one square the way that the speaker urged, unless the edge or a
+  colleague is in the way. Nobody else moves, and no two councilors share a square.
 - The next speech is yours exactly when you've asked for the floor with a speech left. It's spent as
   it begins. A request waits until then, or lapses unspent at the count.
 - Your speech sways the half of the council that's nearest your proposal as you begin, and a tie
@@ -95,21 +100,25 @@ For every meeting, however it's played:
 - You make two speeches at most to one committee, however often it meets, and each starts with two.
 - The score changes only at a winning count, and when you play again. That count adds what the
   proposal is then worth: 100, less 5 a step and 10 a defeat in that committee, and never below 0.
-- The club wants one shed for the whole game. Every meeting of a committee opens with your proposal
-  at the shed that the one before carried, or for the first, where the game began.
+- The club wants one shed for the whole game.
+- Every meeting opens with your proposal at the shed that the previous committee carried. In the
+  first committee, it opens where the game began.
 - The meeting's record gains every change of side, once and with its tick, and nothing else. No
   entry is lost or altered.
 - Going on from a count leads to the minutes. From there, a win moves the shed on by one committee,
   and a defeat repeats the same one. Only a win at the last builds the shed.
 - A rematch is granted on the minutes of any defeat, and nowhere else. It opens just as the lost
   meeting did, with the councilors and both motions on the same squares and everyone on the same
-  side, except that your speeches stay spent. It draws nothing from the seed.
+  side, except that your speeches stay spent. Asking for one uses up no council of the seed. That
+  playing it uses up none is only tested.
 - A defeat counts once, against its committee and in the game's total, whether a rematch or a new
   council follows.
-- A pause leaves the meeting as it is, and resuming goes back to it. The game changes a meeting only
-  by playing its next tick, or by passing on your call of the vote or your request for the floor.
-- A steering key joins the line of waiting steps, or takes the place of the one along its axis. A
-  step leaves the line only when its turn comes, or when you go on to another screen.
+- Pausing and resuming change nothing in the meeting. That it stands still in between is only
+  tested.
+- A meeting changes only when a tick passes, you call the vote or you ask for the floor.
+- Your steps wait in line for the speed limit, and a new one replaces any that's waiting along the
+  same axis. Otherwise a step leaves the line only when its turn comes, or when you go on to another
+  screen.
 
 For what you read, the proofs go as far as the words and colors that are handed to the screen:
 - The minutes are in order of time. They have one entry for each desertion, with the councilor's
@@ -120,7 +129,7 @@ For what you read, the proofs go as far as the words and colors that are handed 
 - The status line has your color exactly when a count would carry the proposal. Until the count it
   says "You have a majority." at just those times, and otherwise how many votes you're short. After
   the count it gives the true result.
-- "Worth" and "Score" follow the rule for points, for the sheds and defeats that they're given.
+- "Worth" and "Score" are worked out by the rule for points.
 - Each direction's arrow points the way that a step in that direction goes on the map.
 
 ## What's only tested
