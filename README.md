@@ -120,7 +120,8 @@ For every meeting, however it's played:
   same axis. Otherwise a step leaves the line only when its turn comes, or when you go on to another
   screen.
 
-For what you read, the proofs go as far as the words and colors that are handed to the screen:
+For what you read, the proofs cover how the words and colors are worked out. That each screen is
+given the right meeting and points, and draws them, is only tested.
 - The minutes are in order of time. They have one entry for each desertion, with the councilor's
   name and the tick, and no other entry says "deserts".
 - A councilor's line in the roll call has their vote and name. It says how often and when they last
