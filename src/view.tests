@@ -869,3 +869,38 @@ test "a rematch's minutes open at their end, wherever the last were scrolled to"
 
   expect tries[0].contains("1:05.0 Motion lost") and tries[1] == tries[0]
 }
+
+const question = " Quit, and lose this game? y quit · Enter go back"
+
+fn Game.help_line(edit self) -> Text { "{@screen().lines()[23].trim_end()}" }
+
+test "q in a meeting asks first, and the meeting stands still until Enter or y" {
+  (quit, yes) = each(("q", "y"), ("Q", "Y"))
+  var game = after_first_win()
+  game.open_next_meeting()
+  game.wait(1s)
+  before = game.screen()
+  game.press(quit)
+  expect not game.session.has_quit() and game.help_line() == question
+  asked = game.screen()
+  expect asked.lines()[..23] == before.lines()[..23]
+
+  game.wait(10s)
+  for key in ["q", "Q", "w", " ", "f", "p"] {
+    game.press(key)
+    expect game.screen() == asked and not game.session.has_quit()
+  }
+
+  game.press("\r")
+  expect game.screen() == before
+  game.wait(1s)
+  expect game.app.meeting.now == 40 and game.app.meeting.call is none
+  expect game.shows("Score 40") and game.shows("@@ 30 bikes, £6,500")
+  expect game.shows("You're not next to speak")
+
+  before_yes = game.screen()
+  game.press(yes)
+  expect game.screen() == before_yes and not game.session.has_quit()
+  game.press(quit + yes)
+  expect game.session.has_quit()
+}
