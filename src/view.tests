@@ -904,3 +904,56 @@ test "q in a meeting asks first, and the meeting stands still until Enter or y" 
   game.press(quit + yes)
   expect game.session.has_quit()
 }
+
+// The map, in a meeting that's running, counting down, paused, lost or carried.
+fn at_the_map() -> Game {
+  var game = for_the_club()
+  match each(0..5) {
+    0 => {}
+    1 => game.press(" ")
+    2 => game.press("p")
+    3 => {
+      game.press(" ")
+      game.wait_for_the_count()
+    }
+    else => game.win_the_working_party()
+  }
+
+  game
+}
+
+fn Game.shows_map(edit self) -> Bool { @shows("@@ ") and @shows("Ayes ") }
+
+test "while the map is showing, no one key ends the game, even if it's held down" {
+  var start = at_the_map()
+  start.session.resize(each((80, 24), (200, 60)))
+  expect start.shows_map()
+  for event in start.session.active_events() {
+    var game = copy start
+    for _ in 0..3 {
+      if game.shows_map() { game.session.send_event(event) }
+      _ = game.screen()
+      expect not game.session.has_quit()
+    }
+  }
+}
+
+test "whatever was pressed before, the game only ends at the map by a y to the question" (
+  choices: [u8; 12],
+) {
+  set_time_limit(120s)
+  var game = for_the_club()
+  for choice in choices {
+    (was_at_map, was_asked) = (game.shows_map(), game.help_line() == question)
+    events = game.session.active_events()
+    event = events[choice % events.size]
+    game.session.send_event(event)
+    _ = game.screen()
+    if game.session.has_quit() {
+      expect not was_at_map or (was_asked and event is :key(:char('y' | 'Y'), _))
+      return
+    }
+
+    game.wait(50ms)
+  }
+}
