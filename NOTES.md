@@ -18,8 +18,8 @@
 6. The minutes name everyone who deserted me, with the time, and nobody who didn't.
 7. Caps Lock makes no difference to the game.
 8. However I mix my keys, my proposal moves five squares a second at most.
-9. I can steer from the opening of a meeting until its count, unless it's paused or the terminal is
-   too small to show it.
+9. I can steer from the opening of a meeting until its count, unless it's paused, I'm being asked
+   whether to quit, or the terminal is too small to show it.
 10. My score is exactly the sum of what each committee earned at its winning count, and that is what
     "Worth" showed at the count.
 11. I never make more than two speeches to one committee, however often it meets.
@@ -28,6 +28,7 @@
 13. A rematch opens with the councilors, my proposal and the amendment on the squares where the lost
     meeting opened, and with everyone on the same side as then.
 14. A defeat costs the same 10 points, whether I go on by r or by Enter.
+15. While the map is showing, no single key but Ctrl-C ends my game.
 
 ## Other rules
 - Only the count decides. A majority may be lost during the countdown and won back, and the vote may
@@ -77,6 +78,8 @@
 - A rematch is of the meeting that I've just lost, with fresh minutes. The same keys at the same
   moments play it the same way, so long as I have the speeches left. It uses up no council of the
   seed: the next is the one that would have come had the first try ended as the rematch did.
+- The question before quitting drops the steps that are waiting, as a pause does. If the terminal
+  becomes too small, the question waits behind that message, where y and Enter do nothing.
 - A meeting stands still while the terminal is too small to show it, or the game is suspended
   by Ctrl-Z. If the game can't keep up, as under a flood of keys that nobody could type, its clock
   slows for both sides, and no tick is left out.

@@ -24,7 +24,11 @@ It needs a terminal of at least 80 by 24, and can be played without color.
 | r | On the minutes of a defeat, face the same council again |
 | p, q | Pause, quit |
 
-Caps Lock makes no difference. W, A, S, D, H, J, K, L, F, R, P and Q do just what their small
+Nothing is saved, so while the map is showing, q asks first and the meeting stands still. Then y
+quits, Enter goes back to where you were, and the game's other keys do nothing, q included. On the
+other screens, and in a terminal that's too small, q quits at once. Ctrl-C always does.
+
+Caps Lock makes no difference. W, A, S, D, H, J, K, L, F, R, P, Q and Y do just what their small
 letters do, and mixing the two gains no speed and no extra step. Other capitals do nothing.
 
 | On the map | What it is |
@@ -113,12 +117,12 @@ For every meeting, however it's played:
   playing it uses up none is only tested.
 - A defeat counts once, against its committee and in the game's total, whether a rematch or a new
   council follows.
-- Pausing and resuming change nothing in the meeting. That it stands still in between is only
-  tested.
+- Pausing and resuming change nothing in the meeting, and nor do being asked whether to quit and
+  going back. That it stands still in between is only tested.
 - A meeting changes only when a tick passes, you call the vote or you ask for the floor.
 - Your steps wait in line for the speed limit, and a new one replaces any that's waiting along the
-  same axis. Otherwise a step leaves the line only when its turn comes, or when you go on to another
-  screen.
+  same axis. Otherwise a step leaves the line only when its turn comes, when you go on to another
+  screen, or when you're asked whether to quit.
 
 For what you read, the proofs cover how the words and colors are worked out. That each screen is
 given the right meeting and points, and draws them, is only tested.
@@ -145,8 +149,8 @@ given the right meeting and points, and draws them, is only tested.
   ending.
 - **The keys and the clock:** what each key does, that a tick is a twentieth of a second, and that a
   pause or a small terminal stops it. Also that Caps Lock makes no difference, that no mix of keys
-  beats five squares a second, that you can steer until the count whoever called the vote, and that
-  q quits from every screen.
+  beats five squares a second, that you can steer until the count whoever called the vote, that q
+  quits from every screen, and that no one key but Ctrl-C ends the game while the map is showing.
 - **The seed:** that the same one brings the same meeting, and that each run without one brings a
   new council. Also that the club's shed makes no difference to a seed's councils and speeches.
 - **How a rematch plays out:** that the same keys at the same moments bring the same screens and

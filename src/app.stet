@@ -11,6 +11,8 @@ pub type Screen = briefing | playing | paused | verdict | minutes | finale
 
 pub type App {
   pub readonly screen: Screen = :briefing,
+  // Whether the player is being asked if they mean to quit. The screen waits behind the question.
+  pub readonly is_confirming_quit: Bool = false,
   pub readonly stage: StageNumber = 0,
   pub readonly defeats: Size = 0,
   pub readonly defeats_in_committee: Size = 0,
@@ -186,6 +188,23 @@ pub fn App.pause(edit self) {
   claim identical(self, App { ..old self, screen: @screen })
 
   if @screen is :playing { @screen = :paused }
+}
+
+pub fn App.shows_map(self) -> Bool { @screen is :playing | :paused | :verdict }
+
+// As a pause does, the question drops the steps that are waiting.
+pub fn App.ask_to_quit(edit self) {
+  claim @is_confirming_quit and @queued_steps.is_empty()
+  claim identical(self, App { ..old self, is_confirming_quit: true, queued_steps: @queued_steps })
+
+  @is_confirming_quit = true
+  @queued_steps.clear()
+}
+
+pub fn App.cancel_quit(edit self) {
+  claim identical(self, App { ..old self, is_confirming_quit: false })
+
+  @is_confirming_quit = false
 }
 
 // Goes on to the next screen.

@@ -1,6 +1,7 @@
 // These tests run the real main on a fake terminal. Time is simulated, so waiting takes no time.
 import sockets { FakeSignals }
 import system { FakeEnv, FakeLog, FakeStdin, FakeStdout }
+import tasks
 import unix { FakeTerminal }
 import extra/tui
 import ./app { Screen }
@@ -14,11 +15,11 @@ with Env = FakeEnv.new(),
   Stdout, Console = FakeStdout.new(),
   Terminal = FakeTerminal.new()
 
-test "q quits, and the terminal is put back" {
-  // If the q were lost, the program would rightly keep running.
+test "q and then y quits a meeting, and the terminal is put back" {
+  // If a key were lost, the program would rightly keep running.
   run_as_written()
   Stdin.after(1s, "\r")
-  Stdin.after(2s, "q")
+  Stdin.after(2s, each("qy", "QY"))
   expect main() == 0 and Terminal.mode is :normal
   expect Stdout.out.contains("BICYCLE")
 }
@@ -33,9 +34,18 @@ test "a capital Q quits from a terminal that's too small" {
   expect Stdout.out.contains("Enlarge")
 }
 
-test "Ctrl-C isn't a success" {
+test "one q quits a meeting in a terminal that's a column too narrow" {
   run_as_written()
-  Stdin.after(1s, "\x03")
+  Stdin.after(1s, "\r")
+  Terminal.after(2s, 79, 24)
+  Stdin.after(3s, "q")
+  Stdin.after(4s, "\x03")
+  expect main() == 0 and Terminal.mode is :normal
+}
+
+test "Ctrl-C isn't a success, and needs no answer to the question" {
+  run_as_written()
+  Stdin.after(1s, each("\x03", "\r\x03", "\rq\x03"))
   expect main() == 130
 }
 
@@ -97,7 +107,7 @@ fn opening_with(seed: Str) -> List<u8> {
   Env.arguments = ["--seed", seed]
   Stdout.out.clear()
   Stdin.after(1s, "\r")
-  Stdin.after(3s, "q")
+  Stdin.after(3s, "qy")
   expect main() == 0
   Stdout.out
 }
@@ -108,15 +118,24 @@ test "the same seed brings the same meeting, and another seed doesn't" {
   expect opening_with("7") == first and opening_with("8") != first
 }
 
-// Runs the game, which has to end with exit code 0, and returns the last screen that it showed.
-fn last_screen() -> Text {
+// What the game is showing, or else what it showed last.
+fn shown() -> Text {
   leave_full_screen = "\x1b[?1049l"
-  Stdout.out.clear()
-  expect main() == 0 and Terminal.mode is :normal
-
   var pane = tui.Pane.new(80, 24, 0)
   _ = pane.push(Stdout.out.cut_bytes(leave_full_screen).0)
   pane.frame(0).text()
+}
+
+fn shown_after(delay: Duration) -> Text {
+  _ = tasks.sleep(delay)
+  shown()
+}
+
+// Runs the game, which has to end with exit code 0, and returns the last screen that it showed.
+fn last_screen() -> Text {
+  Stdout.out.clear()
+  expect main() == 0 and Terminal.mode is :normal
+  shown()
 }
 
 fn briefing_with(arguments: List<Text>) -> Text {
@@ -151,7 +170,7 @@ test "without a seed, each run brings a new council" {
   var councils = Set<List<(Int, Int)>>()
   for _ in 0..5 {
     Stdin.after(1s, "\r")
-    Stdin.after(1100ms, "q")
+    Stdin.after(1100ms, "qy")
     cells = councilor_cells(last_screen())
     expect cells.size == 5
     councils.add(cells)
@@ -169,7 +188,7 @@ table telltale(screen: Screen) -> Str {
   :finale   => "RESOLVED"
 }
 
-test "q and Q quit from every screen" {
+test "q and Q quit from every screen, and ask first only at the map" {
   run_as_written()
   screen = each(Screen.all)
   Env.arguments = ["--seed", "7"]
@@ -179,7 +198,11 @@ test "q and Q quit from every screen" {
     time += keystroke.delay
   }
 
+  asks_first = screen is :playing | :paused | :verdict
   Stdin.after(time, each("q", "Q"))
-  Stdin.after(time + 1s, "\x03")  // If the game ignores the key, this ends it with another code.
-  expect last_screen().contains(telltale(screen))
+  if asks_first { Stdin.after(time + 500ms, "y") }
+  Stdin.after(time + 1s, "\x03")  // If the game ignores a key, this ends it with another code.
+  (before, last) = tasks.all(() => shown_after(time - 10ms), () => last_screen())
+  expect before.contains(telltale(screen))
+  expect last.contains(if asks_first { "Quit, and lose this game?" } else { telltale(screen) })
 }

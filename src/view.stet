@@ -28,10 +28,10 @@ fn is_pressed(key: Key) -> Bool {
 
 // This runs several times for each key or tick, so the state only changes inside a handler.
 pub fn show(edit app: App) {
-  if is_pressed(:char('q')) { ui.quit() }
-
   ui.with_size((columns, rows) => {
     if columns < page_columns or rows < page_rows {
+      if is_pressed(:char('q')) { ui.quit() }
+
       // The page holds the timer, so a meeting that can't be seen stands still.
       ui.text(
         "The council needs a room of {page_columns} by {page_rows}. Enlarge the terminal, or press q to quit."
@@ -46,8 +46,7 @@ pub fn show(edit app: App) {
 }
 
 fn page(edit app: App) {
-  if app.screen is :playing { play(edit app) } else if is_pressed(:enter) { app.proceed() }
-  if app.offers_rematch() and is_pressed(:char('r')) { app.ask_for_rematch() }
+  if app.is_confirming_quit { confirm_quit(edit app) } else { handle_keys(edit app) }
 
   title(agenda.stages[app.stage])
   match app.screen {
@@ -61,7 +60,11 @@ fn page(edit app: App) {
     :finale => finale.show(app.meeting.proposal.shed, app.defeats, app.awards)
   }
 
-  ui.label(" {key_help(app)} · q quit", style: palette.muted)
+  if app.is_confirming_quit {
+    ui.label(" Quit, and lose this game? y quit · Enter go back", style: palette.heading)
+  } else {
+    ui.label(" {key_help(app)} · q quit", style: palette.muted)
+  }
 }
 
 fn title(stage: agenda.Stage) {
@@ -70,6 +73,20 @@ fn title(stage: agenda.Stage) {
     ui.spacer()
     ui.label("{stage.body}, against {stage.rival}")
   })
+}
+
+// q isn't an answer, since the player may still be holding it down.
+fn confirm_quit(edit app: App) {
+  if is_pressed(:char('y')) { ui.quit() }
+  if is_pressed(:enter) { app.cancel_quit() }
+}
+
+fn handle_keys(edit app: App) {
+  if app.screen is :playing { play(edit app) } else if is_pressed(:enter) { app.proceed() }
+  if app.offers_rematch() and is_pressed(:char('r')) { app.ask_for_rematch() }
+  if is_pressed(:char('q')) {
+    if app.shows_map() { app.ask_to_quit() } else { ui.quit() }
+  }
 }
 
 fn play(edit app: App) {

@@ -230,6 +230,8 @@ test "a terminal of any size can be drawn on, and quit" (columns: u8, rows: u8) 
   var game = in_debate()
   game.session.resize((Int(columns), Int(rows)))
   game.press(each("q", "Q"))
+  expect game.session.has_quit() == (columns < 80 or rows < 24)
+  game.press("y")
   expect game.session.has_quit()
 }
 
@@ -956,4 +958,47 @@ test "whatever was pressed before, the game only ends at the map by a y to the q
 
     game.wait(50ms)
   }
+}
+
+test "Enter at the question goes back to the same map, whether it was paused or counted" {
+  var game = at_the_map()
+  before = game.screen()
+  game.press("q")
+  expect game.help_line() == question
+  game.wait(6s)
+  game.press("\r")
+  expect game.screen() == before
+}
+
+test "at the question, no key but y, Y and Enter does anything, then or afterward" {
+  var game = at_the_map(), untouched = copy game
+  game.press("q")
+  asked = game.screen()
+  for key in [left, down, "\x1b[C", "\x1b[A"] + List.filled_by(95, at => "{Char(u8(' ' + at))}") {
+    if key is not "y" | "Y" { game.press(key) }
+    expect game.screen() == asked and not game.session.has_quit()
+  }
+
+  game.press("\r")
+  game.wait(1s)
+  untouched.wait(1s)
+  expect game.screen() == untouched.screen()
+}
+
+test "the question drops a step that was waiting, as a pause does" {
+  var game = for_the_club()
+  game.press("wq\r")
+  game.wait(1s)
+  expect game.shows("@@ 48 bikes, £8,000")
+}
+
+test "while the terminal is too small, the question waits, and q quits at once" {
+  var game = for_the_club()
+  game.press("q")
+  game.session.resize((79, 24))
+  key = each("y", "\r", "q")
+  game.press(key)
+  expect game.session.has_quit() == (key == "q")
+  game.session.resize((80, 24))
+  if key != "q" { expect game.help_line() == question }
 }
