@@ -206,3 +206,58 @@ test "q and Q quit from every screen, and ask first only at the map" {
   expect before.contains(telltale(screen))
   expect last.contains(if asks_first { "Quit, and lose this game?" } else { telltale(screen) })
 }
+
+// A terminal that takes no output between each of these pairs of times.
+type StallingTerminal { stalls: List<(MonotonicTime, MonotonicTime)> }
+
+StallingTerminal is Stdout {
+  fn write(self, data: [u8]) { Stdout.write(data) }
+
+  fn flush(self) -> Stdout.flush { Stdout.flush() }
+
+  fn write_unbuffered(self, data: [u8], more_ms: Int) -> Stdout.write_unbuffered {
+    for (from, until) in @stalls {
+      now = Clock.monotonic()
+      if from <= now < until and tasks.sleep(until - now) is not :woke { return :canceled }
+    }
+
+    Stdout.write_unbuffered(data, more_ms)
+  }
+}
+
+// Plays `--seed 7 --club 40,3000` on a terminal that stalls, and returns what it shows at each of
+// these times. All the times are counted from now.
+fn shown_despite(stalls: [(Duration, Duration)], times: [Duration]) -> List<Text> {
+  Env.arguments = ["--seed", "7", "--club", "40,3000"]
+  Stdin.after(times[times.size - 1] + 1s, "\x03")
+  start = Clock.monotonic()
+  stalling = StallingTerminal {
+    stalls: stalls.map(((from, until)) => (start + from, start + until)),
+  }
+
+  (exit_code, screens) = tasks.all(
+    () => with Stdout = stalling { main() },
+    () => tasks.map(times, time => shown_after(time)),
+  )
+
+  expect exit_code == 130
+  screens
+}
+
+test "a terminal that stalls in the countdown pauses the meeting, and Enter runs the rest" {
+  run_as_written()
+  Stdin.after(0s, "\r ")
+  Stdin.after(10s, "\r")
+  [back, later, last_moment, counted] =
+    shown_despite([(1200ms, 7s)], [7100ms, 9900ms, 13700ms, 13900ms]) else panic("four times")
+  expect back.contains("VOTE IN 4") and back.contains("PAUSED") and later == back
+  expect last_moment.contains("VOTE IN 1") and not last_moment.contains("PAUSED")
+  expect counted.contains("0:00.0 Vote called") and counted.contains("0:05.0 Motion lost")
+}
+
+test "a terminal that stalls for a fifth of a second doesn't pause the meeting" {
+  run_as_written()
+  Stdin.after(0s, "\r ")
+  [back, counted] = shown_despite([(1200ms, 1400ms)], [1500ms, 5300ms]) else panic("two times")
+  expect back.contains("Arrows steer") and counted.contains("0:05.0 Motion lost")
+}
