@@ -261,3 +261,70 @@ test "a terminal that stalls for a fifth of a second doesn't pause the meeting" 
   [back, counted] = shown_despite([(1200ms, 1400ms)], [1500ms, 5300ms]) else panic("two times")
   expect back.contains("Arrows steer") and counted.contains("0:05.0 Motion lost")
 }
+
+type CountdownMs = Int where 10 <= it <= 4500
+type StallMs = Int where 0 <= it <= 8000
+
+// What the player does, blind, halfway through a stall.
+table BlindKeys | keys: Str {
+  nothing       | ""
+  steer         | "a"
+  enter         | "\r"
+  pause_resume  | "p\r"
+  question_back | "q\r"
+}
+
+// The countdown's bar loses a block in each eighth of a second. So it has to be drawn within three
+// ticks, and a stall of 650 ms holds that up for half a second.
+test "no stall, whenever it comes, takes more than a moment of the countdown unseen" (
+  from_ms: CountdownMs,
+  length_ms: StallMs,
+  blind: BlindKeys,
+  is_resized: Bool,
+) {
+  run_as_written()
+  set_time_limit(120s)
+  (from, length) = (Duration.from_ms(from_ms), Duration.from_ms(length_ms))
+  Stdin.after(0s, "\r ")
+  if blind is not :nothing { Stdin.after(from + length / 2, blind.keys) }
+  if is_resized {
+    Terminal.after(from + length / 4, 79, 24)
+    Terminal.after(from + length / 3, 80, 24)
+  }
+
+  [before, after] =
+    shown_despite([(from, from + length)], [from, from + length + 10ms]) else panic("two times")
+  expect after.contains("VOTE IN") and before.count("█") - after.count("█") <= 3
+  if blind is :nothing | :steer and not is_resized {
+    if length >= 650ms { expect after.contains("PAUSED") }
+    if length <= 200ms { expect not after.contains("PAUSED") }
+  }
+}
+
+test "a meeting that opens or resumes on a stalled terminal pauses" {
+  run_as_written()
+  (keys, enter) = each(("", "\r "), ("\r p", "\r"), ("\r q", "\r"))
+  if keys != "" { Stdin.after(0s, keys) }
+  Stdin.after(2s, enter)
+  [back] = shown_despite([(1s, 9s)], [10s]) else panic("one time")
+  expect back.contains("PAUSED") and back.contains("VOTE IN 5")
+}
+
+test "every long stall pauses the meeting, in the debate too, and short ones don't add up" {
+  run_as_written()
+  Stdin.after(0s, "\r")
+  Stdin.after(80s, "\r")
+  Stdin.after(160s, "\r")
+  stutters = List.filled_by(20, turn => (161s + 250ms * turn, 161200ms + 250ms * turn))
+  [first, second, last] = shown_despite([(1500ms, 70s), (81500ms, 150s)] + stutters, [
+    79s,
+    159s,
+    167s,
+  ]) else {
+    panic("three times")
+  }
+
+  expect first.contains("PAUSED") and first.contains("vote in 58 s")
+  expect second.contains("PAUSED") and second.contains("vote in 56 s")
+  expect last.contains("Arrows steer")
+}
