@@ -80,8 +80,9 @@
   seed: the next is the one that would have come had the first try ended as the rematch did.
 - The question before quitting drops the steps that are waiting, as a pause does. If the terminal
   becomes too small, the question waits behind that message, where y and Enter do nothing.
-- A meeting stands still while the terminal is too small to show it, or the game is suspended
-  by Ctrl-Z. If the game can't keep up, as under a flood of keys that nobody could type, its clock
-  slows for both sides, and no tick is left out.
+- A meeting stands still while the terminal is too small to show it, and then runs on by itself.
+- A meeting pauses, as by p, when 0.35 seconds go by without a tick, whatever held it up. A shorter
+  hold-up slows its clock for both sides, and no tick is left out. Keys that I press while the
+  terminal is stalled count once it takes output again, so an Enter among them resumes the meeting.
 - Without color, an undecided councilor looks like an opponent in the tally, and on the map
   whenever their `?` is covered. Neither counts for the proposal.

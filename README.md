@@ -49,6 +49,13 @@ The shed has to pass five committees, each with more seats and a sharper rival. 
 the minutes show who deserted you, and when. The next committee opens with your proposal at the shed
 just carried. After a defeat, it opens where the lost meeting opened.
 
+### If the terminal stalls
+When the terminal holds up the game's drawing for half a second, the meeting pauses, as by p, until
+you press Enter. So does any other long hold-up, such as Ctrl-Z. A fifth of a second doesn't pause it.
+
+The game can only notice a terminal that stops taking its output. If a network or a buffer accepts
+the output and delivers it late, the meeting runs on meanwhile.
+
 ### A rematch
 On the minutes of a lost meeting, Enter brings a new council, and r brings back the one that you've
 just lost to. After the briefing, that meeting opens again with fresh minutes, and the same keys at
@@ -151,6 +158,8 @@ given the right meeting and points, and draws them, is only tested.
   pause or a small terminal stops it. Also that Caps Lock makes no difference, that no mix of keys
   beats five squares a second, that you can steer until the count whoever called the vote, that q
   quits from every screen, and that no one key but Ctrl-C ends the game while the map is showing.
+- **A stalled terminal.** The whole program is run on a simulated terminal that stops taking output,
+  at any time and for up to eight seconds in the countdown, and for longer in the debate.
 - **The seed:** that the same one brings the same meeting, and that each run without one brings a
   new council. Also that the club's shed makes no difference to a seed's councils and speeches.
 - **How a rematch plays out:** that the same keys at the same moments bring the same screens and

@@ -316,7 +316,7 @@ test "every long stall pauses the meeting, in the debate too, and short ones don
   Stdin.after(80s, "\r")
   Stdin.after(160s, "\r")
   stutters = List.filled_by(20, turn => (161s + 250ms * turn, 161200ms + 250ms * turn))
-  [first, second, last] = shown_despite([(1500ms, 70s), (81500ms, 150s)] + stutters, [
+  [first, second, last] = shown_despite([(1400ms, 70s), (81400ms, 150s)] + stutters, [
     79s,
     159s,
     167s,
@@ -324,7 +324,8 @@ test "every long stall pauses the meeting, in the debate too, and short ones don
     panic("three times")
   }
 
-  expect first.contains("PAUSED") and first.contains("vote in 58 s")
-  expect second.contains("PAUSED") and second.contains("vote in 56 s")
+  // The frames that are held up are the next to change, at 0:01.5 and 0:03.0.
+  expect first.contains("PAUSED") and first.contains("vote in 59 s")
+  expect second.contains("PAUSED") and second.contains("vote in 57 s")
   expect last.contains("Arrows steer")
 }

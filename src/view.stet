@@ -14,6 +14,9 @@ import ./ticks
 const page_columns = 80
 const page_rows = 24
 
+// A hold-up of half a second has to pause a meeting, and one of a fifth of a second mustn't.
+const longest_hold_up = 350ms
+
 table keys_for(direction: Direction) -> [Key; 3] {
   :smaller => [:left, :char('a'), :char('h')]
   :bigger  => [:right, :char('d'), :char('l')]
@@ -99,7 +102,15 @@ fn play(edit app: App) {
   if is_pressed(:char(' ')) { app.call_vote() }
   if is_pressed(:char('f')) { app.ask_for_floor() }
   if is_pressed(:char('p')) { app.pause() }
-  if ui.every("tick", ticks.length) { app.tick() }
+
+  // Each tick starts this timer again, under a new name, so it only runs out if the next is late.
+  // That's how a stalled terminal shows, since term_ui holds its timers for up to half a second
+  // while a frame waits to be drawn.
+  if ui.after("held up at {app.meeting.now}", longest_hold_up) {
+    app.pause()
+  } else if ui.every("tick", ticks.length) {
+    app.tick()
+  }
 }
 
 fn key_help(app: App) -> Text {

@@ -1002,3 +1002,18 @@ test "while the terminal is too small, the question waits, and q quits at once" 
   game.session.resize((80, 24))
   if key != "q" { expect game.help_line() == question }
 }
+
+test "a hold-up of half a second pauses the meeting just as p does, even before its last tick" {
+  var held_up = for_the_club()
+  held_up.press(" ")
+  held_up.wait(each(0ms, 4950ms))
+  held_up.press("w")
+  var paused = copy held_up
+  paused.press("p")
+  held_up.session.advance(500ms)
+  expect held_up.screen() == paused.screen()
+
+  held_up.press("\r")
+  held_up.wait_for_the_count()
+  expect held_up.shows("0:05.0 Motion lost") and held_up.shows("@@ 48 bikes, £8,000")
+}
