@@ -1017,3 +1017,67 @@ test "a hold-up of half a second pauses the meeting just as p does, even before 
   held_up.wait_for_the_count()
   expect held_up.shows("0:05.0 Motion lost") and held_up.shows("@@ 48 bikes, £8,000")
 }
+
+test "f isn't offered, and does nothing, once the count would come before the speech lands" {
+  var game = for_the_club()
+  game.wait(2s)
+  game.press(" ")
+  before = game.screen()
+  game.press("f")
+  expect game.screen() == before and game.help_line() == " Arrows steer · p pause · q quit"
+
+  game.wait_for_the_count()
+  game.press("\r")
+  expect game.shows("0:07.0 Motion lost") and not game.shows("You speak")
+  game.press("\r\r")
+  expect game.shows("2 speeches left")
+}
+
+test "a request lapses unspent as the vote is called, if the speech would land too late" {
+  var game = for_the_club()
+  game.press("f")
+  game.wait_until(each(4400ms, 4450ms))
+  expect game.shows("You're next to speak")
+  game.press(" ")
+  expect game.shows("You're not next to speak · 2 speeches left")
+
+  game.wait_until(5500ms)
+  expect game.shows(" Cllr ")
+  game.wait_for_the_count()
+  game.open_next_meeting()
+  expect game.shows("Worth 20") and game.shows("2 speeches left")
+}
+
+test "a speech that lands on the very tick of the count is in time, and is spent" {
+  (early, late) = each(("f", " "), ("", " f"))
+  var game = for_the_club()
+  game.press(early)
+  game.wait_until(4500ms)
+  game.press(late)
+  game.wait_until(9450ms)
+  expect game.ideals()[3] == "42 bikes, £3,000"
+
+  game.wait(ticks.length)
+  expect game.shows("LOST") and game.ideals()[3] == "40 bikes, £3,000"
+  game.press("\r")
+  expect game.shows("0:05.5 You speak")
+  game.press("\r\r")
+  expect game.shows("1 speech left")
+}
+
+test "the chair's call leaves time for one speech, and f isn't offered after it" {
+  var game = for_the_club()
+  game.wait_until(58s)
+  game.press("f")
+  game.wait_until(60s)
+  expect game.shows("1:00.0 Time called") and game.shows("You're next to speak")
+
+  game.wait_until(60500ms)
+  expect game.shows("1:00.5 You speak")
+  while game.app.screen is :playing {
+    game.press("f")
+    expect game.shows("You're not next to speak · 1 speech left")
+    expect not game.shows("f take the floor")
+    game.wait(ticks.length)
+  }
+}
