@@ -52,6 +52,10 @@ pub type Meeting {
   // A request for the floor can always be met, and doesn't outlast the count.
   claim if @wants_floor { @speeches_left > 0 and @verdict is none }
 
+  // Every speech that the player has spent lands, four seconds after it began, by the count. That
+  // holds however soon the vote is called.
+  claim every began in @player_speeches { began + 80 <= (@call?.tick else @now) + 100 }
+
   // The vote is called within a minute, and counted exactly five seconds later.
   claim if @call is some(call) {
     call.tick <= 1200

@@ -172,3 +172,28 @@ test "a step on the tick when the player rises counts toward who is nearest" {
   meeting.tick(step)
   expect meeting.speech.swayed == [nearest]
 }
+
+// The calls fall on every tick of the first two speeches, and of the last before the chair calls.
+test "whenever the vote is called, a speech is spent exactly when it moves someone by the count" {
+  call_at = if each(false, true) { each(1090..=1200) } else { each(0..=220) }
+  var meeting = hung_meeting()
+  meeting.wait(call_at)
+  asks_first = each(false, true)
+  if asks_first { meeting.ask_for_floor() }
+  meeting.call_vote()
+  if not asks_first { meeting.ask_for_floor() }
+
+  due = (call_at / 110 + 1) * 110
+  is_in_time = due + 80 <= call_at + 100
+  expect meeting.wants_floor == is_in_time
+
+  var has_landed = false
+  while meeting.verdict is none {
+    before = meeting.councilors.map(councilor => councilor.ideal)
+    meeting.tick(none)
+    has_moved = meeting.councilors.map(councilor => councilor.ideal) != before
+    if has_moved and meeting.speech.speaker is :player(_) { has_landed = true }
+  }
+
+  expect has_landed == is_in_time and meeting.speeches_left == if has_landed { 1 } else { 2 }
+}
