@@ -29,6 +29,7 @@
     meeting opened, and with everyone on the same side as then.
 14. A defeat costs the same 10 points, whether I go on by r or by Enter.
 15. While the map is showing, no single key but Ctrl-C ends my game.
+16. I never spend a speech that doesn't land by the count.
 
 ## Other rules
 - Only the count decides. A majority may be lost during the countdown and won back, and the vote may
@@ -54,11 +55,10 @@
 - My speech sways half of all the councilors, rounded down: those nearest my proposal as I begin, on
   whichever side. A tie goes to the earlier name. They drift toward the club's shed, the nearest to
   me first, along the axis with farther to go (size, if equal), and stop on reaching it.
-- A speech of mine is spent when it begins, even if the count cuts it short. One that's due on the
-  very tick of the count begins, and is spent.
-- f is offered, and I'm shown as next to speak, even when the count will come first. A request for
-  the floor survives a pause, and lapses unspent at the count. During a pause, with a request
-  waiting or with no speech left, f does nothing.
+- A speech has landed at its first drift. Mine is spent even if the count cuts off its other two,
+  or if nobody whom it swayed is free to move.
+- A request for the floor survives a pause. During a pause, with a request waiting or with no speech
+  left, f does nothing.
 - The club's shed is drawn from the seed, 8 to 12 steps from 26 bikes, £4,500, and afresh on playing
   again, so it may come up twice running. The rival takes no account of it.
 - `--club` takes any square, written in plain digits with one comma, as in `40,3000`.

@@ -73,12 +73,14 @@ committee, and never below 0. "Worth" shows what carrying would earn now. Out of
 a card for 250, and makes you its life president for 400.
 
 ### Taking the floor
-Press f, even during the countdown, and the next speech is yours. It sways the half of the
+Press f, and the next speech is yours. It sways the half of the
 councilors who are nearest your proposal as you begin, and four seconds later they drift up to three
 squares toward the club's shed. You can steer and call the vote meanwhile.
 
 Each committee allows you two speeches, and a defeat doesn't give them back. One is spent when it
-begins, even if the count cuts it short. If the count comes first, your request lapses unspent.
+begins. Once the vote has been called, f is only offered if your speech would land by the count, and
+the very tick of the count is in time. If the call leaves too little time for a request that's
+waiting, it lapses there and then, unspent.
 
 ## What's proved
 The game's clock runs in ticks, twenty to a second. The proofs cover what each tick and each of your
@@ -103,8 +105,10 @@ For every meeting, however it's played:
 - A speech begins every 110 ticks, and sways half of its listeners, rounded down. After 80, 90 and
   100 ticks, each of those drifts one square the way that the speaker urged, unless the edge or a
   colleague is in the way. Nobody else moves, and no two councilors share a square.
-- The next speech is yours exactly when you've asked for the floor with a speech left. It's spent as
-  it begins. A request waits until then, or lapses unspent at the count.
+- A request for the floor is granted exactly when you have a speech left and, if the vote has been
+  called, the next speech would land by the count. That speech is then yours, and is spent as it
+  begins. The request only lapses, unspent, if your call of the vote leaves too little time for it.
+- Every speech that you spend begins at least 80 ticks before the count, and so lands by it.
 - Your speech sways the half of the council that's nearest your proposal as you begin, and a tie
   goes to the earlier seat. It moves nobody else. Each drift is one step nearer the club's shed,
   along the axis with farther to go, or the size if they're equal.

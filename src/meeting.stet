@@ -49,8 +49,10 @@ pub type Meeting {
   // The player only ever speaks for the club's shed.
   claim if @speech.speaker is :player(shed) { shed == @club_shed and @speech.argument is :rally }
 
-  // A request for the floor can always be met, and doesn't outlast the count.
-  claim if @wants_floor { @speeches_left > 0 and @verdict is none }
+  // A request for the floor can always be met, in time for the count.
+  claim if @wants_floor {
+    @speeches_left > 0 and @verdict is none and is_in_time(@now, @call)
+  }
 
   // Every speech that the player has spent lands, four seconds after it began, by the count. That
   // holds however soon the vote is called.
@@ -70,6 +72,11 @@ pub type Meeting {
     (verdict is :carried)
       == (2 * @councilors.count(councilor => councilor.side is :proposal) > @councilors.size)
   }
+
+// The next speech to begin after `now` would land by the count, or the vote hasn't been called.
+spec fn is_in_time(now: Int, call: Call?) -> Bool {
+  if call is some(called) { now - now % 110 + 110 + 80 <= called.tick + 100 } else { true }
+}
 
 pub fn Meeting.new(
   take councilors: List<Councilor>,
@@ -124,21 +131,30 @@ pub fn Meeting.with_speeches_left(self, speeches_left: SpeechCount) -> Meeting {
   Meeting { ..self, speeches_left }
 }
 
-// Starts the countdown. Calling again doesn't restart it.
+// Starts the countdown. Calling again doesn't restart it. A request for the floor lapses, unspent,
+// if that leaves too little time for the speech to land.
 pub fn Meeting.call_vote(edit self) {
   claim @call == (old @call else Call { tick: @now, caller: :player })
-  claim identical(self, Meeting { ..old self, call: @call })
+  claim @wants_floor == (old @wants_floor and is_in_time(@now, @call))
+  claim identical(self, Meeting { ..old self, call: @call, wants_floor: @wants_floor })
 
-  if @call is none { @call = Call { tick: @now, caller: :player } }
+  if @call is not none { return }
+
+  call = Call { tick: @now, caller: :player }
+  if @speech.next_landing() > latest_count(call) { @wants_floor = false }
+  @call = call
 }
+
+// The tick of the count or, if the vote hasn't been called, the last on which it could come.
+fn latest_count(call: Call?) -> Int { (call?.tick else debate_ticks) + countdown_ticks }
 
 pub fn Meeting.can_ask_for_floor(self) -> Bool {
-  @speeches_left > 0 and not @wants_floor and @verdict is none
+  @speeches_left > 0 and not @wants_floor and @speech.next_landing() <= latest_count(@call)
 }
 
-// Makes the next speech the player's, if they have one left.
+// Makes the next speech the player's, if they have one left and it would land by the count.
 pub fn Meeting.ask_for_floor(edit self) {
-  claim @wants_floor == (@speeches_left > 0 and @verdict is none)
+  claim @wants_floor == (@speeches_left > 0 and @verdict is none and is_in_time(@now, @call))
   claim identical(self, Meeting { ..old self, wants_floor: @wants_floor })
 
   if @can_ask_for_floor() { @wants_floor = true }
@@ -156,8 +172,7 @@ pub fn Meeting.ticks_left(self) -> Int {
 // By seat, the way that each councilor will next drift before this speech or the meeting is over.
 pub fn Meeting.drifts_to_come(self) -> List<Direction?> {
   // A vote that's called from now on is counted too late to cut this speech off.
-  latest_count = (@call?.tick else debate_ticks) + countdown_ticks
-  @speech.drifts_to_come(@councilors, @now, until: latest_count)
+  @speech.drifts_to_come(@councilors, @now, until: latest_count(@call))
 }
 
 // Plays one tick, in which the player asks for this step.
@@ -206,7 +221,8 @@ pub fn Meeting.tick(edit self, step: Direction?) {
   }
 
   // The next speech is the player's exactly when they've asked for it. It's spent and recorded as
-  // it begins, and sways those who are then nearest. Until then, or the count, the request waits.
+  // it begins, and sways those who are then nearest. Until then the request waits, even if the
+  // chair calls the vote, since that leaves time for it.
   spec player_rises = old @wants_floor and (old @now + 1) % 110 == 0
   claim if @speech.began == old @now + 1 { (@speech.speaker is :player(_)) == old @wants_floor }
   claim if player_rises {
@@ -217,7 +233,7 @@ pub fn Meeting.tick(edit self, step: Direction?) {
     @speeches_left == old @speeches_left and @player_speeches == old @player_speeches
   }
 
-  claim @wants_floor == (old @wants_floor and not player_rises and @verdict is none)
+  claim @wants_floor == (old @wants_floor and not player_rises)
 
   // The player's speech moves only those whom it swayed, and only one step nearer the club's shed.
   claim if old @speech.speaker is :player(_) {
@@ -265,7 +281,6 @@ pub fn Meeting.tick(edit self, step: Direction?) {
   if @call is some(call) {
     if @now == call.tick + countdown_ticks {
       @verdict = if council.has_majority(@councilors) { :carried } else { :lost }
-      @wants_floor = false
     }
   } else if @now == debate_ticks {
     @call = Call { tick: @now, caller: :chair }

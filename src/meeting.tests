@@ -153,8 +153,8 @@ test "however often the player asks, they make only the speeches that they have 
   expect meeting.player_speeches == [110, 220][..left] and meeting.speeches_left == 0
 }
 
-test "a request lapses at the count, unless the speech is due by that very tick" {
-  (call_at, speeches_left) = each((9, 2), (10, 1), (11, 1))
+test "a request in the countdown is refused, unless the speech lands by the very tick of the count" {
+  (call_at, speeches_left) = each((9, 2), (10, 2), (11, 2), (89, 2), (90, 1), (91, 1))
   var meeting = hung_meeting()
   meeting.wait(call_at)
   meeting.call_vote()

@@ -134,6 +134,9 @@ pub fn Speech.by_player(
 
 pub fn Speech.is_over(self, now: Tick) -> Bool { now - @began >= speech_ticks }
 
+// When the speech that follows this one will first move its listeners.
+pub fn Speech.next_landing(self) -> Int { @began + speech_ticks + drift_ticks[0] }
+
 // The way that the speech is pulling this councilor, if it swayed them.
 fn Speech.pull(self, councilors: [Councilor], seat: Seat) -> Direction? {
   if not @swayed.has(seat) { return none }

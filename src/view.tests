@@ -262,7 +262,7 @@ table arrow_key(direction: Direction) -> Str {
 
 // Steers to where the vote can be won, and calls it from there.
 fn Game.dodge_until_the_count(edit self) {
-  var waits = 0
+  var waits = @app.meeting.now / 4
   while @app.screen is :playing {
     expect @app.meeting.now == 4 * waits  // The clock runs at one pace in every committee.
     waits += 1
@@ -344,7 +344,7 @@ test "the score is the sum of what each winning count was worth, and a new game 
   set_time_limit(120s)
   var game = in_debate(each(1, 7)), defeats = 0, score = 0, rows = List<Text>()
   while rows.size < 5 {
-    if rows.size == 4 { game.press("f") }
+    if rows.size == 4 { game.ask_and_wait_to_speak() }
 
     // Two of the committees are given up at the first try, to bring some defeats.
     if defeats == 0 and rows.size % 2 == 1 {
@@ -525,6 +525,12 @@ test "a defeat earns nothing, and takes 10 off the committee's next meeting" {
 
 fn Game.wait_until(edit self, time: Duration) { @wait(time - ticks.length * @app.meeting.now) }
 
+// A vote that was called as the meeting opened would make the request lapse.
+fn Game.ask_and_wait_to_speak(edit self) {
+  @press("f")
+  @wait_until(5600ms)
+}
+
 // Where Abbott, Birch and the rest stand.
 fn Game.ideals(self) -> List<Text> {
   @app.meeting.councilors.map(councilor => councilor.ideal.description())
@@ -599,10 +605,11 @@ test "those who are nearest as the player begins are swayed, wherever they steer
   expect game.ideals() == ["40 bikes, £4,500", "26 bikes, £6,500", cobb, desai, ellis]
 }
 
-test "a request lapses unspent at the count" {
+test "a request that has lapsed is unspent, and isn't carried over to the next try" {
   var game = for_the_club()
-  game.press(" f")
+  game.press("f")
   expect game.shows("You're next to speak")
+  game.press(" ")
   game.wait(5s)
   expect game.shows("LOST") and game.shows("You're not next to speak")
   game.press("\r")
@@ -614,20 +621,20 @@ test "a request lapses unspent at the count" {
   expect game.shows(" Cllr ")
 }
 
-test "a speech that the count cuts short moves nobody, but is spent" {
+test "a speech that the count would cut off before it moves anybody is left to a councilor" {
   var game = for_the_club()
   game.wait(1s)
   game.press(" f")
   game.wait_until(5500ms)
   before = game.ideals()
   while game.app.screen is :playing {
-    expect game.shows("0:05.5 You speak") and game.arrows() == ""
+    expect game.shows(" Cllr ") and not game.shows("You speak") and game.arrows() == ""
     game.wait(ticks.length)
   }
 
   expect game.ideals() == before
   game.open_next_meeting()
-  expect game.shows("1 speech left")
+  expect game.shows("2 speeches left")
 }
 
 test "a request survives a pause, but can't be made during one" {
@@ -643,7 +650,7 @@ test "a request survives a pause, but can't be made during one" {
 
 test "the next committee allows two more speeches" {
   var game = for_the_club()
-  game.press("f")
+  game.ask_and_wait_to_speak()
   game.dodge_until_the_count()
   expect game.shows("CARRIED") and game.shows("1 speech left")
   game.open_next_meeting()
@@ -800,7 +807,8 @@ test "r does nothing, and isn't offered, on any other screen" {
 }
 
 // Plays a meeting with a key before each 70 ms, so that they fall between the ticks, and then
-// calls the vote. Returns each screen up to the minutes, without the points or the speeches left.
+// calls the vote, late enough for a speech to land. Returns each screen up to the minutes, without
+// the points or the speeches left.
 fn Game.record(edit self, keys: [Text]) -> List<Text> {
   var screens = List<Text>()
   for key in keys {
@@ -809,6 +817,7 @@ fn Game.record(edit self, keys: [Text]) -> List<Text> {
     screens.push(@screen())
   }
 
+  @wait_until(4500ms)
   @press(" ")
   while @app.screen is :playing {
     @wait(250ms)
