@@ -30,6 +30,7 @@
 14. A defeat costs the same 10 points, whether I go on by r or by Enter.
 15. While the map is showing, no single key but Ctrl-C ends my game.
 16. I never spend a speech that doesn't land by the count.
+17. In every committee, the rival keeps the distance and the redrafting time that are given below.
 
 ## Other rules
 - Only the count decides. A majority may be lost during the countdown and won back, and the vote may

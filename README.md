@@ -94,9 +94,9 @@ For every meeting, however it's played:
   Whenever that limit and the edge allow, the proposal takes the next step that's waiting, and the
   amendment steps toward its aim.
 - The rival keeps its aim until it has arrived, and has redrafted for its whole time. It then picks
-  the shed that would leave you the fewest votes, of those that aren't too close to yours. How
-  close it may aim, and how long it redrafts, depend on the committee. That the game gives each
-  committee its own rival's settings is neither proved nor tested.
+  the shed that would leave you the fewest votes, of those that aren't too close to yours.
+- In every meeting of the five committees, the rival aims at least 6, 5, 4, 4 and 2 squares from
+  your proposal, and redrafts for 70, 50, 36, 28 and 18 ticks, at the opening and at every stop.
 - You can call the vote at any time before the chair does. It's counted exactly 100 ticks later,
   and the meeting doesn't change after it.
 - The rival's move depends only on where the motions and councilors stand, whose side each is on,

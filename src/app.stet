@@ -4,6 +4,7 @@ import ./agenda { StageNumber }
 import ./club { Club }
 import ./meeting { Meeting, SpeechCount, speeches_per_committee }
 import ./motion
+import ./rival { Rival }
 import ./score { Award }
 import ./sheds { Direction, Shed }
 
@@ -29,6 +30,7 @@ pub type App {
   rng: random.Rng,
 }
   claim @meeting.councilors.size == agenda.stages[@stage].seats
+  claim has_rival_for(@meeting, @stage)
 
   // At most one step waits along each axis.
   claim every place in 0..@queued_steps.size {
@@ -56,11 +58,20 @@ pub type App {
   // Only the last committee's vote builds the shed.
   claim if @screen is :finale { @stage == 4 and @meeting.verdict == :carried }
 
+// The rival has the distance and the redrafting time that NOTES.md gives it in this committee. They
+// are written out again here, so that a slip in the agenda can't change both.
+spec fn has_rival_for(meeting: Meeting, stage: StageNumber) -> Bool {
+  meeting.rival.tactics.standoff == [6, 5, 4, 4, 2][stage]
+    and 50 * meeting.rival.tactics.redraft_ticks == [3500, 2500, 1800, 1400, 900][stage]  // in ms
+}
+
 spec fn is_opening_for(meeting: Meeting, stage: StageNumber, awards: [Award]) -> Bool {
   stage <= awards.size
     and meeting.councilors.size == agenda.stages[stage].seats
     and meeting.proposal.shed
       == if stage == 0 { agenda.first_proposal } else { awards[stage - 1].shed }
+    and has_rival_for(meeting, stage)
+    and meeting.rival == Rival(meeting.rival.tactics, meeting.amendment.shed)
     and meeting.now == 0
     and meeting.call is none
     and meeting.player_speeches.is_empty()

@@ -266,3 +266,42 @@ test "a key that was waiting is dropped by a pause" {
   app.proceed()
   expect app.path_after([]) == [(23, 15)]
 }
+
+// Tours the map, and checks how long the rival stands before each new aim, and how close it comes.
+fn App.expect_rival(self, squares: Int, redraft: Duration) {
+  var played = copy @meeting, stood = 0s, gaps = List<Int>()
+  while played.verdict is none {
+    (aim, amendment, proposal) = (played.rival.aim, played.amendment.shed, played.proposal.shed)
+    wander(edit played)
+    if amendment != aim { continue }
+
+    if stood < redraft {
+      expect played.rival.aim == aim
+        and played.rival.redraft_ticks_left * 50 == (redraft - stood).ms() - 50
+      stood += 50ms
+    } else {
+      gaps.push(played.rival.aim.distance_squared(proposal))
+      stood = 0s
+    }
+  }
+
+  expect gaps.min() is some(closest) and closest.isqrt() == squares
+}
+
+test "each committee has its own rival, after a defeat and in the next game too" {
+  var app = App(1)
+  rivals = [(6, 3500ms), (5, 2500ms), (4, 1800ms), (4, 1400ms), (2, 900ms)]
+  for stage in [0, 1, 2, 3, 4, 0] {
+    (squares, redraft) = rivals[stage]
+    app.expect_rival(squares, redraft)
+    app.lose()
+    app.ask_for_rematch()
+    app.expect_rival(squares, redraft)
+    app.lose()
+    app.proceed()
+    app.expect_rival(squares, redraft)
+
+    while not app.attend(dodges: true) {}
+    if app.screen is :finale { app.proceed() }
+  }
+}

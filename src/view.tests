@@ -1090,3 +1090,15 @@ test "the chair's call leaves time for one speech, and f isn't offered after it"
     game.wait(ticks.length)
   }
 }
+
+test "Mr Dimmock and Miss Pargeter each first aim in their own time, and at their own distance" {
+  (is_second, time, aim) =
+    each((false, 3550ms, "42 bikes, £4,500"), (true, 2550ms, "26 bikes, £4,000"))
+  var game = if is_second { after_first_win() } else { for_the_club() }
+  if is_second { game.open_next_meeting() }
+  game.wait(time - ticks.length)
+  expect game.shows("## 26 bikes, £4,500") and game.shows("redrafting")
+
+  game.wait(ticks.length)
+  expect game.app.meeting.rival.aim.description() == aim and not game.shows("## 26 bikes, £4,500")
+}
