@@ -1,11 +1,7 @@
 # Notes
 
 ## Open questions
-- Should a rematch give back the speeches that I made in the lost meeting? For now it doesn't. The
-  ticket has it open "just as it opened the last time" and run the same way, "speeches and all", but
-  that would let me speak to one committee any number of times, against rule 11. So a rematch opens
-  with the speeches that I have left. The same keys play it the same way until a speech of mine is
-  due that I no longer have. A councilor speaks instead, and from there it may differ.
+None.
 
 ## Rules that must always hold
 1. Every councilor backs whichever of my proposal and the amendment is nearer. In a tie, they stay
@@ -77,8 +73,9 @@
   council and r a rematch. Both lead to the briefing, and the ending counts the defeat either way.
   On every other screen, r does nothing and isn't offered. Nothing is saved.
 - A rematch is of the meeting that I've just lost, with fresh minutes. The same keys at the same
-  moments play it the same way, so long as I have the speeches left. It uses up no council of the
-  seed: the next is the one that would have come had the first try ended as the rematch did.
+  moments play it the same way, so long as I have the speeches left, since it gives none back. It
+  uses up no council of the seed: the next is the one that would have come had the first try ended
+  as the rematch did.
 - The question before quitting drops the steps that are waiting, as a pause does. If the terminal
   becomes too small, the question waits behind that message, where y and Enter do nothing.
 - A meeting stands still while the terminal is too small to show it, and then runs on by itself.
