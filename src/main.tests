@@ -329,3 +329,15 @@ test "every long stall pauses the meeting, in the debate too, and short ones don
   expect second.contains("PAUSED") and second.contains("vote in 57 s")
   expect last.contains("Arrows steer")
 }
+
+// The game hears of the first resize at once, and of the second only after the q.
+test "q asks first in a terminal that was too small for a moment while it was stalled" {
+  run_as_written()
+  (from, length) = each((79ms, 78ms), (1100ms, 1s))
+  Stdin.after(0s, "\r")
+  Terminal.after(from + length / 4, 79, 24)
+  Terminal.after(from + length / 3, 80, 24)
+  Stdin.after(from + length / 2, "q")
+  [back] = shown_despite([(from, from + length)], [3s]) else panic("one time")
+  expect back.contains("Quit, and lose this game?")
+}
