@@ -34,10 +34,16 @@ test "a capital Q quits from a terminal that's too small" {
   expect Stdout.out.contains("Enlarge")
 }
 
+// The fake terminal doesn't send the signal by itself.
+fn resize_after(delay: Duration, columns: Int) {
+  Terminal.after(delay, columns, 24)
+  Signals.after(delay, :winch)
+}
+
 test "one q quits a meeting in a terminal that's a column too narrow" {
   run_as_written()
   Stdin.after(1s, "\r")
-  Terminal.after(2s, 79, 24)
+  resize_after(2s, columns: 79)
   Stdin.after(3s, "q")
   Stdin.after(4s, "\x03")
   expect main() == 0 and Terminal.mode is :normal
@@ -288,8 +294,8 @@ test "no stall, whenever it comes, takes more than a moment of the countdown uns
   Stdin.after(0s, "\r ")
   if blind is not :nothing { Stdin.after(from + length / 2, blind.keys) }
   if is_resized {
-    Terminal.after(from + length / 4, 79, 24)
-    Terminal.after(from + length / 3, 80, 24)
+    resize_after(from + length / 4, columns: 79)
+    resize_after(from + length / 3, columns: 80)
   }
 
   [before, after] =
@@ -335,8 +341,8 @@ test "q asks first in a terminal that was too small for a moment while it was st
   run_as_written()
   (from, length) = each((79ms, 78ms), (1100ms, 1s))
   Stdin.after(0s, "\r")
-  Terminal.after(from + length / 4, 79, 24)
-  Terminal.after(from + length / 3, 80, 24)
+  resize_after(from + length / 4, columns: 79)
+  resize_after(from + length / 3, columns: 80)
   Stdin.after(from + length / 2, "q")
   [back] = shown_despite([(from, from + length)], [3s]) else panic("one time")
   expect back.contains("Quit, and lose this game?")

@@ -29,12 +29,17 @@ fn is_pressed(key: Key) -> Bool {
   ui.is_pressed(key) or (key is :char(letter) and ui.is_pressed(:char(letter.upper_ascii())))
 }
 
-// This runs several times for each key or tick, so the state only changes inside a handler.
-pub fn show(edit app: App) {
-  ui.with_size((columns, rows) => {
-    if columns < page_columns or rows < page_rows {
-      if is_pressed(:char('q')) { ui.quit() }
+fn fits_page(size: (Int, Int)) -> Bool { size.0 >= page_columns and size.1 >= page_rows }
 
+// This runs several times for each key or tick, so the state only changes inside a handler.
+// `terminal_size` is the size right now. The layout's lags behind it while the terminal is stalled.
+pub fn show(edit app: App, terminal_size: (Int, Int)) {
+  if is_pressed(:char('q')) {
+    if app.shows_map() and fits_page(terminal_size) { app.ask_to_quit() } else { ui.quit() }
+  }
+
+  ui.with_size((columns, rows) => {
+    if not fits_page((columns, rows)) {
       // The page holds the timer, so a meeting that can't be seen stands still.
       ui.text(
         "The council needs a room of {page_columns} by {page_rows}. Enlarge the terminal, or press q to quit."
@@ -78,7 +83,7 @@ fn title(stage: agenda.Stage) {
   })
 }
 
-// q isn't an answer, since the player may still be holding it down.
+// Another q only asks again, since the player may still be holding it down.
 fn confirm_quit(edit app: App) {
   if is_pressed(:char('y')) { ui.quit() }
   if is_pressed(:enter) { app.cancel_quit() }
@@ -87,9 +92,6 @@ fn confirm_quit(edit app: App) {
 fn handle_keys(edit app: App) {
   if app.screen is :playing { play(edit app) } else if is_pressed(:enter) { app.proceed() }
   if app.offers_rematch() and is_pressed(:char('r')) { app.ask_for_rematch() }
-  if is_pressed(:char('q')) {
-    if app.shows_map() { app.ask_to_quit() } else { ui.quit() }
-  }
 }
 
 fn play(edit app: App) {

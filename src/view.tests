@@ -15,7 +15,10 @@ fn Game.new(seed: Int = 1, club: Shed? = none) -> Game {
 }
 
 fn Game.screen(edit self) -> Text {
-  frame = @session.render((edit provider) => with ui.View = edit provider { show(edit @app) })
+  frame = @session.render((edit provider) => with ui.View = edit provider {
+    ui.with_size((columns, rows) => show(edit @app, (columns, rows)))
+  })
+
   frame.text()
 }
 
