@@ -78,9 +78,10 @@ None.
   as the rematch did.
 - The question before quitting drops the steps that are waiting, as a pause does. If the terminal
   becomes too small, the question waits behind that message, where y and Enter do nothing.
-- A meeting stands still while the terminal is too small to show it, and then runs on by itself.
-- A meeting pauses, as by p, when 0.35 seconds go by without a tick, whatever held it up. A shorter
-  hold-up slows its clock for both sides, and no tick is left out. Keys that I press while the
-  terminal is stalled count once it takes output again, so an Enter among them resumes the meeting.
+- A meeting stands still while the terminal is too small to show it, or the game is suspended
+  by Ctrl-Z, and then runs on by itself.
+- Any other hold-up pauses a meeting, as by p, once 0.35 seconds go by without a tick. A shorter one
+  slows its clock for both sides, and no tick is left out. Keys that I press while the terminal is
+  stalled count once it takes output again, so an Enter among them resumes the meeting.
 - Without color, an undecided councilor looks like an opponent in the tally, and on the map
   whenever their `?` is covered. Neither counts for the proposal.

@@ -51,7 +51,7 @@ just carried. After a defeat, it opens where the lost meeting opened.
 
 ### If the terminal stalls
 When the terminal holds up the game's drawing for half a second, the meeting pauses, as by p, until
-you press Enter. So does any other long hold-up, such as Ctrl-Z. A fifth of a second doesn't pause it.
+you press Enter. A hold-up of a fifth of a second doesn't pause it.
 
 The game can only notice a terminal that stops taking its output. If a network or a buffer accepts
 the output and delivers it late, the meeting runs on meanwhile.
