@@ -1,45 +1,11 @@
-// A Session runs the view with no terminal.
 import ./app { Screen }
-import ./dodging { play_until, refuge }
+import ./dodging { play_until }
 import ./minutes
+import ./playing {
+  Game, MixedKey, after_first_win, down, for_the_club, in_debate, left, mixed_keys, outcome,
+}
 import ./sheds { Shed }
 import ./watching { club_shed }
-
-const left = "\x1b[D"
-const down = "\x1b[B"
-
-type Game { app: App, session: ui.Session }
-
-fn Game.new(seed: Int = 1, club: Shed? = none) -> Game {
-  Game { app: App(seed, club), session: ui.Session.new((80, 24)) }
-}
-
-fn Game.screen(edit self) -> Text {
-  frame = @session.render((edit provider) => with ui.View = edit provider {
-    ui.with_size((columns, rows) => show(edit @app, (columns, rows)))
-  })
-
-  frame.text()
-}
-
-fn Game.press(edit self, keys: Str) {
-  _ = @screen()
-  @session.send_keys(keys)
-  _ = @screen()
-}
-
-fn Game.wait(edit self, duration: Duration) {
-  for _ in 0..duration.ms() / ticks.length.ms() {
-    @session.advance(ticks.length)
-    _ = @screen()
-  }
-}
-
-fn in_debate(seed: Int = 1, club: Shed? = none) -> Game {
-  var game = Game(seed, club)
-  game.press("\r")
-  game
-}
 
 test "the game opens with a briefing, and the meeting waits for Enter" {
   var game = Game()
@@ -256,40 +222,6 @@ test "the minutes follow the verdict, and scroll back to the opening" {
   expect game.screen().contains("0:00.0 Abbott")
 }
 
-table arrow_key(direction: Direction) -> Str {
-  :smaller => left
-  :bigger  => "\x1b[C"
-  :cheaper => down
-  :dearer  => "\x1b[A"
-}
-
-// Steers to where the vote can be won, and calls it from there.
-fn Game.dodge_until_the_count(edit self) {
-  var waits = @app.meeting.now / 4
-  while @app.screen is :playing {
-    expect @app.meeting.now == 4 * waits  // The clock runs at one pace in every committee.
-    waits += 1
-    step = @app.meeting.proposal.shed.direction_to(refuge(@app.meeting))
-    @press(if step is some(direction) { arrow_key(direction) } else { " " })
-    @wait(200ms)
-  }
-}
-
-fn Game.expect_briefing(edit self, number: Int) {
-  screen = @screen()
-  stage = agenda.stages[number]
-  expect screen.contains("{stage.body}, against {stage.rival}")
-  expect screen.contains("Opposing you is {stage.rival},")
-  expect screen.contains("() The Cycling Club wants {@app.meeting.club_shed.description()}.")
-  for other, target in ["3 of 5", "4 of 7", "5 of 9", "7 of 12", "8 of 15"] {
-    mark = if other < number { "✓" } else if other == number { ">" } else { " " }
-    body = agenda.stages[other].body.pad_end(26)
-    expect screen.contains("{mark}  {other + 1}. {body}{target} seats to win")
-  }
-
-  expect screen.contains("until then.") and not screen.contains("…")
-}
-
 // Checks the screen after a count, and returns whether the count was won.
 fn Game.expect_minutes(edit self) -> Bool {
   screen = @screen()
@@ -388,16 +320,6 @@ test "whatever keys are pressed, nothing on the page is cut short" (choices: [u8
   }
 }
 
-// What's on the screen a moment after these keys, and whether the game has quit.
-fn outcome(start: App, size: (Int, Int), keys: Str) -> (Text, Bool) {
-  var game = Game { app: start, session: ui.Session.new(size) }
-  game.press(keys)
-  game.session.resize((80, 24))
-  _ = game.screen()
-  game.wait(50ms)
-  (game.screen(), game.session.has_quit())
-}
-
 // The minutes here are those of a win. On those of a defeat, R asks for a rematch.
 test "on every screen, eleven capitals match their small letters, and the rest do nothing" {
   var start = App(7)
@@ -411,11 +333,6 @@ test "on every screen, eleven capitals match their small letters, and the rest d
     if not "WASDHJKLFPQ".contains(key) { expect after == untouched }
   }
 }
-
-const mixed_keys: List<Text> = [left, down, "\x1b[C", "\x1b[A", "p\r", "P\r", " "]
-  + "wasdhjklfWASDHJKLF".char_list().map(key => "{key}")
-
-type MixedKey = Int where 0 <= it < mixed_keys.size
 
 test "however keys are mixed, the proposal moves one square in a fifth of a second at most" (
   bursts: [[MixedKey?; 3]; 40],
@@ -439,28 +356,6 @@ test "however keys are mixed, the proposal moves one square in a fifth of a seco
   }
 }
 
-// As with `--seed 7 --club 40,3000`.
-fn for_the_club() -> Game { in_debate(7, club_shed) }
-
-fn Game.shows(edit self, text: Str) -> Bool { @screen().contains(text) }
-
-// Presses a key several times, a quarter of a second apart.
-fn Game.tap(edit self, key: Str, times: Int) {
-  for _ in 0..times {
-    @press(key)
-    @wait(250ms)
-  }
-}
-
-fn Game.wait_for_the_count(edit self) {
-  while @app.screen is :playing { @wait(ticks.length) }
-}
-
-// Goes from a count, past the minutes and the briefing, to the opening of the next meeting.
-fn Game.open_next_meeting(edit self) {
-  for _ in 0..3 { @press("\r") }
-}
-
 test "a meeting shows what carrying would earn now" {
   var game = for_the_club()
   expect game.shows("Worth 30 · Score 0")
@@ -471,20 +366,6 @@ test "a meeting shows what carrying would earn now" {
   expect game.shows("Worth 0 · Score 0")
   game = in_debate(7, Shed { size: 23, cost: 15 })
   expect game.shows("Worth 100 · Score 0")
-}
-
-// Plays seed 7's first meeting until its count, at 30 bikes, £6,500.
-fn Game.win_the_working_party(edit self) {
-  @press(" ")
-  @tap(left, 9)
-  @tap(down, 3)
-  @wait_for_the_count()
-}
-
-fn after_first_win() -> Game {
-  var game = for_the_club()
-  game.win_the_working_party()
-  game
 }
 
 test "a win adds what it's worth to the score at the count" {
@@ -524,19 +405,6 @@ test "a defeat earns nothing, and takes 10 off the committee's next meeting" {
     expect game.shows("LOST") and game.shows("Worth {worth} · Score 0")
     game.open_next_meeting()
   }
-}
-
-fn Game.wait_until(edit self, time: Duration) { @wait(time - ticks.length * @app.meeting.now) }
-
-// A vote that was called as the meeting opened would make the request lapse.
-fn Game.ask_and_wait_to_speak(edit self) {
-  @press("f")
-  @wait_until(5600ms)
-}
-
-// Where Abbott, Birch and the rest stand.
-fn Game.ideals(self) -> List<Text> {
-  @app.meeting.councilors.map(councilor => councilor.ideal.description())
 }
 
 // The letters on the screen that have an arrow after them.
@@ -658,20 +526,6 @@ test "the next committee allows two more speeches" {
   expect game.shows("CARRIED") and game.shows("1 speech left")
   game.open_next_meeting()
   expect game.shows("2 speeches left")
-}
-
-// Calls the vote as the meeting opens, doesn't steer, and goes on to the minutes.
-fn Game.lose_at_once(edit self) {
-  @press(" ")
-  @wait_for_the_count()
-  @press("\r")
-  expect @shows("Roll call") and @shows("LOST")
-}
-
-// Goes from the minutes of a defeat, past the briefing, to the opening of the rematch.
-fn Game.open_rematch(edit self) {
-  @press("r")
-  @press("\r")
 }
 
 const first_council: List<Text> = [
@@ -885,8 +739,6 @@ test "a rematch's minutes open at their end, wherever the last were scrolled to"
 }
 
 const question = " Quit, and lose this game? y quit · Enter go back"
-
-fn Game.help_line(edit self) -> Text { "{@screen().lines()[23].trim_end()}" }
 
 test "q in a meeting asks first, and the meeting stands still until Enter or y" {
   (quit, yes) = each(("q", "y"), ("Q", "Y"))
