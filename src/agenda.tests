@@ -33,7 +33,9 @@ fn percent_won(stage: Stage, player: Player) -> Int {
   seeds.count(seed => play(stage, player, seed).verdict == :carried)
 }
 
-test "calling the vote without moving never wins" { expect percent_won(each(stages), :hasty) == 0 }
+test "calling the vote without moving from the game's first proposal wins for none of 100 seeds" {
+  expect percent_won(each(stages), :hasty) == 0
+}
 
 test "sitting in the middle seldom wins" { expect percent_won(each(stages), :camper) < 25 }
 

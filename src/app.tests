@@ -140,7 +140,7 @@ fn App.preview(self) -> (List<(Int, Int)>, List<Text>) {
   (@meeting.councilors.map(councilor => (councilor.ideal.size, councilor.ideal.cost)), speeches)
 }
 
-test "a seed brings the councils and speeches that it did before there was a club" {
+test "seed 7 brings these councils and speeches, whether the club's shed is drawn or named" {
   var app = App(7, each(none, club_shed))
   expect app.preview()
     == (

@@ -155,17 +155,19 @@ pub fn Game.open_rematch(edit self) {
 
 // Places to start from
 
+// A new game's first meeting, as it opens.
 pub fn in_debate(seed: Int = 1, club: Shed? = none) -> Game {
   var game = Game(seed, club)
   game.press("\r")
   game
 }
 
-// As with `--seed 7 --club 40,3000`.
-pub fn for_the_club() -> Game { in_debate(7, club_shed) }
+// The first meeting of `--seed 7 --club 40,3000`, as it opens.
+pub fn working_party_of_seed_7() -> Game { in_debate(7, club_shed) }
 
+// That meeting at its count, carried for 40 points.
 pub fn after_first_win() -> Game {
-  var game = for_the_club()
+  var game = working_party_of_seed_7()
   game.win_the_working_party()
   game
 }

@@ -37,14 +37,14 @@ test "the minutes follow the verdict, and scroll back to the opening" {
     game.app.tick()
   }
 
-  expect game.screen().contains("1:05.0 Motion")
+  expect game.shows("1:05.0 Motion")
   game.press("\r")
   screen = game.screen()
   expect screen.contains("Roll call") and screen.contains("deserted")
   expect screen.contains("1:05.0 Motion") and not screen.contains("0:00.0")
 
   game.press("\x1b[A".repeat(game.app.meeting.crossings.size))
-  expect game.screen().contains("0:00.0 Abbott")
+  expect game.shows("0:00.0 Abbott")
 }
 
 test "a whole game is played by its keys, and each screen tells what happened" {
@@ -81,12 +81,13 @@ test "whatever keys are pressed, nothing on the page is cut short" (choices: [u8
     events = game.session.active_events()
     game.session.send_event(events[choice % events.size])
     game.wait(250ms)
-    expect not game.screen().contains("…")
+    expect not game.shows("…")
   }
 }
 
-// The minutes here are those of a win. On those of a defeat, R asks for a rematch.
-test "on every screen, eleven capitals match their small letters, and the rest do nothing" {
+// R and Y are keys only on the minutes of a defeat and at the question before quitting, so they do
+// nothing here. view_rematch.tests and view_quitting.tests try them where they count.
+test "on every screen, a capital does what its small letter does, and unused ones do nothing" {
   var start = App(7)
   _ = play_until(edit start, each(Screen.all))
   size = each((80, 24), (40, 10))

@@ -1,24 +1,24 @@
 // The countdown, and what stops the clock: a pause, a small terminal and a hold-up. main.tests has
 // the terminals that stall.
-import ./playing { for_the_club, in_debate, left }
+import ./playing { in_debate, left, working_party_of_seed_7 }
 import ./sheds { Shed }
 
 test "Space starts the countdown, and more Spaces don't dismiss the verdict" {
   var game = in_debate()
   game.press(" ")
-  expect game.screen().contains("VOTE IN 5")
+  expect game.shows("VOTE IN 5")
   game.wait(4950ms)
-  expect game.screen().contains("VOTE IN 1")
+  expect game.shows("VOTE IN 1")
   game.wait(50ms)
   game.press("  ")
-  expect game.screen().contains("LOST, with")
+  expect game.shows("LOST, with")
 }
 
 test "a pause stops the clock and ignores the controls" {
   var game = in_debate()
   game.press("p {left}")
   game.wait(1s)
-  expect game.screen().contains("PAUSED")
+  expect game.shows("PAUSED")
   game.press("\r")
   game.wait(1s)
   expect game.app.meeting.now == 20 and game.app.meeting.call is none
@@ -30,15 +30,15 @@ test "a capital P pauses, and other capitals neither steer nor resume" {
   game.wait(1s)
   before = game.screen()
   game.press("P")
-  expect game.screen().contains("PAUSED")
+  expect game.shows("PAUSED")
 
   game.press("AX")
   game.wait(2s)
-  expect game.screen().contains("PAUSED")
+  expect game.shows("PAUSED")
   game.press("\r")
   expect game.screen() == before
   game.wait(1s)
-  expect game.app.meeting.now == 40 and game.screen().contains("@@ 48 bikes, £8,000")
+  expect game.app.meeting.now == 40 and game.shows("@@ 48 bikes, £8,000")
 }
 
 test "the vote can be called at any time, and a pause during the countdown takes nothing from it" {
@@ -48,28 +48,28 @@ test "the vote can be called at any time, and a pause during the countdown takes
   game.wait(2s)
   game.press("p")
   game.wait(10s)
-  expect game.screen().contains("PAUSED") and game.screen().contains("VOTE IN 3")
+  expect game.shows("PAUSED") and game.shows("VOTE IN 3")
 
   game.press("\r")
   game.wait(2950ms)
-  expect game.screen().contains("VOTE IN 1")
+  expect game.shows("VOTE IN 1")
   game.wait(50ms)
-  expect game.screen().contains(" of 5 seats.")
+  expect game.shows(" of 5 seats.")
 }
 
 test "the meeting waits while the terminal is too small" {
   var game = in_debate()
   game.session.resize(each((79, 24), (80, 23)))
-  expect game.screen().contains("Enlarge")
+  expect game.shows("Enlarge")
   game.wait(1s)
   game.session.resize((100, 40))
-  expect game.screen().contains("vote in 60 s")
+  expect game.shows("vote in 60 s")
   game.wait(1s)
   expect game.app.meeting.now == 20
 }
 
 test "a hold-up of half a second pauses the meeting just as p does, even before its last tick" {
-  var held_up = for_the_club()
+  var held_up = working_party_of_seed_7()
   held_up.press(" ")
   held_up.wait(each(0ms, 4950ms))
   held_up.press("w")

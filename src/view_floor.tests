@@ -1,5 +1,5 @@
 // Taking the floor: asking for it, whom a speech sways, and speeches that would come too late.
-import ./playing { Game, down, for_the_club, left }
+import ./playing { Game, down, left, working_party_of_seed_7 }
 import ./ticks
 
 // The letters on the screen that have an arrow after them.
@@ -14,7 +14,7 @@ fn Game.arrows(edit self) -> Text {
 }
 
 test "f makes the next speech the player's, once however often it's pressed" {
-  var game = for_the_club()
+  var game = working_party_of_seed_7()
   expect game.shows("You're not next to speak · 2 speeches left") and game.shows("f take the floor")
   game.tap("f", 3)
   expect game.shows("You're next to speak · 2 speeches left") and not game.shows("f take the floor")
@@ -32,7 +32,7 @@ test "f makes the next speech the player's, once however often it's pressed" {
 }
 
 test "a second speech can follow the first, and a defeat gives neither back" {
-  var game = for_the_club()
+  var game = working_party_of_seed_7()
   game.tap("f", 3)
   game.wait_until(6s)
   game.press("F")
@@ -58,7 +58,7 @@ test "a second speech can follow the first, and a defeat gives neither back" {
 }
 
 test "those who are nearest as the player begins are swayed, wherever they steer afterward" {
-  var game = for_the_club()
+  var game = working_party_of_seed_7()
   game.press("f")
   game.tap(left, 4)
   game.tap(down, 1)
@@ -73,7 +73,7 @@ test "those who are nearest as the player begins are swayed, wherever they steer
 
 test "a request survives a pause, but can't be made during one" {
   (keys, speaker) = each(("fp", " You: "), ("pf", " Cllr "))
-  var game = for_the_club()
+  var game = working_party_of_seed_7()
   game.press(keys)
   expect not game.shows("f take the floor")
   game.wait(10s)
@@ -83,7 +83,7 @@ test "a request survives a pause, but can't be made during one" {
 }
 
 test "the next committee allows two more speeches" {
-  var game = for_the_club()
+  var game = working_party_of_seed_7()
   game.ask_and_wait_to_speak()
   game.dodge_until_the_count()
   expect game.shows("CARRIED") and game.shows("1 speech left")
@@ -94,7 +94,7 @@ test "the next committee allows two more speeches" {
 // Speeches near the count
 
 test "f isn't offered, and does nothing, once the count would come before the speech lands" {
-  var game = for_the_club()
+  var game = working_party_of_seed_7()
   game.wait(2s)
   game.press(" ")
   before = game.screen()
@@ -109,7 +109,7 @@ test "f isn't offered, and does nothing, once the count would come before the sp
 }
 
 test "a speech that the count would cut off before it moves anybody is left to a councilor" {
-  var game = for_the_club()
+  var game = working_party_of_seed_7()
   game.wait(1s)
   game.press(" f")
   game.wait_until(5500ms)
@@ -125,7 +125,7 @@ test "a speech that the count would cut off before it moves anybody is left to a
 }
 
 test "a request lapses unspent as the vote is called, if the speech would land too late" {
-  var game = for_the_club()
+  var game = working_party_of_seed_7()
   game.press("f")
   game.wait_until(each(4400ms, 4450ms))
   expect game.shows("You're next to speak")
@@ -140,7 +140,7 @@ test "a request lapses unspent as the vote is called, if the speech would land t
 }
 
 test "a request that has lapsed is unspent, and isn't carried over to the next try" {
-  var game = for_the_club()
+  var game = working_party_of_seed_7()
   game.press("f")
   expect game.shows("You're next to speak")
   game.press(" ")
@@ -157,7 +157,7 @@ test "a request that has lapsed is unspent, and isn't carried over to the next t
 
 test "a speech that lands on the very tick of the count is in time, and is spent" {
   (early, late) = each(("f", " "), ("", " f"))
-  var game = for_the_club()
+  var game = working_party_of_seed_7()
   game.press(early)
   game.wait_until(4500ms)
   game.press(late)
@@ -173,7 +173,7 @@ test "a speech that lands on the very tick of the count is in time, and is spent
 }
 
 test "the chair's call leaves time for one speech, and f isn't offered after it" {
-  var game = for_the_club()
+  var game = working_party_of_seed_7()
   game.wait_until(58s)
   game.press("f")
   game.wait_until(60s)

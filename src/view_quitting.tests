@@ -1,11 +1,11 @@
 // Quitting, and the question that comes first while the map is showing.
-import ./playing { Game, after_first_win, down, for_the_club, in_debate, left }
+import ./playing { Game, after_first_win, down, in_debate, left, working_party_of_seed_7 }
 
 const question = " Quit, and lose this game? y quit · Enter go back"
 
 // The map, in a meeting that's running, counting down, paused, lost or carried.
 fn at_the_map() -> Game {
-  var game = for_the_club()
+  var game = working_party_of_seed_7()
   match each(0..5) {
     0 => {}
     1 => game.press(" ")
@@ -71,7 +71,7 @@ test "whatever was pressed before, the game only ends at the map by a y to the q
   choices: [u8; 12],
 ) {
   set_time_limit(120s)
-  var game = for_the_club()
+  var game = working_party_of_seed_7()
   for choice in choices {
     (was_at_map, was_asked) = (game.shows_map(), game.help_line() == question)
     events = game.session.active_events()
@@ -113,14 +113,14 @@ test "at the question, no key but y, Y and Enter does anything, then or afterwar
 }
 
 test "the question drops a step that was waiting, as a pause does" {
-  var game = for_the_club()
+  var game = working_party_of_seed_7()
   game.press("wq\r")
   game.wait(1s)
   expect game.shows("@@ 48 bikes, £8,000")
 }
 
 test "while the terminal is too small, the question waits, and q quits at once" {
-  var game = for_the_club()
+  var game = working_party_of_seed_7()
   game.press("q")
   game.session.resize((79, 24))
   key = each("y", "\r", "q")

@@ -1,7 +1,9 @@
 // Facing the same council again after a defeat.
 import ./app { App, Screen }
 import ./dodging { play_until }
-import ./playing { Game, MixedKey, after_first_win, for_the_club, in_debate, mixed_keys, outcome }
+import ./playing {
+  Game, MixedKey, after_first_win, in_debate, mixed_keys, outcome, working_party_of_seed_7,
+}
 import ./sheds { Direction }
 import ./watching { club_shed }
 
@@ -40,7 +42,7 @@ fn Game.record(edit self, keys: [Text]) -> List<Text> {
 }
 
 test "r on the minutes of a defeat leads to the briefing, and then to the same meeting" {
-  var game = for_the_club()
+  var game = working_party_of_seed_7()
   opening = game.screen()
   game.lose_at_once()
   expect game.shows("with 0 of 5 seats.")
@@ -63,7 +65,7 @@ test "r does nothing, and isn't offered, on any other screen" {
     _ = play_until(edit start, each(Screen.all))
     expect start.meeting.verdict != :lost
   } else {
-    var game = for_the_club()
+    var game = working_party_of_seed_7()
     game.press(" ")
     game.wait_for_the_count()
     expect game.shows("LOST")
@@ -76,7 +78,7 @@ test "r does nothing, and isn't offered, on any other screen" {
 }
 
 test "a rematch that's played the same way has the same minutes, and not both meetings'" {
-  var game = for_the_club()
+  var game = working_party_of_seed_7()
   game.wait_for_the_count()
   game.press("\r")
   first_try = game.screen()
@@ -101,7 +103,7 @@ test "a rematch that's played the same way has the same minutes, and not both me
 test "the same keys at the same moments play a rematch the same way" (choices: [MixedKey; 20]) {
   set_time_limit(120s)
   keys = choices.map(place => "{mixed_keys[place]}")
-  var game = for_the_club()
+  var game = working_party_of_seed_7()
   first_try = game.record(keys)
   if game.shows("CARRIED") { return }
 
@@ -112,7 +114,7 @@ test "the same keys at the same moments play a rematch the same way" (choices: [
 }
 
 test "a rematch repeats the player's speech if they have one left, and gives none back" {
-  var game = for_the_club(), tries = List<Text>()
+  var game = working_party_of_seed_7(), tries = List<Text>()
   for speeches in ["2 speeches left", "1 speech left", "0 speeches left"] {
     expect game.shows(speeches) and game.ideals() == first_council
     game.press("f")
@@ -147,7 +149,7 @@ test "a rematch's minutes open at their end, wherever the last were scrolled to"
 }
 
 test "a rematch that's won earns 10 less, and leads to the council that a first win does" {
-  var game = for_the_club(), first_try = after_first_win()
+  var game = working_party_of_seed_7(), first_try = after_first_win()
   game.lose_at_once()
   game.open_rematch()
   game.win_the_working_party()
@@ -163,7 +165,7 @@ test "a rematch that's won earns 10 less, and leads to the council that a first 
 }
 
 test "each defeat can be followed by a rematch, and takes 10 off it" {
-  var game = for_the_club()
+  var game = working_party_of_seed_7()
   for worth in [20, 10, 0, 0] {
     game.lose_at_once()
     game.open_rematch()
@@ -172,7 +174,7 @@ test "each defeat can be followed by a rematch, and takes 10 off it" {
 }
 
 test "Enter after a rematch brings the seed's second council, and r is then for that one" {
-  var game = for_the_club()
+  var game = working_party_of_seed_7()
   game.lose_at_once()
   game.open_rematch()
   game.lose_at_once()

@@ -1,5 +1,5 @@
 // What a meeting is worth, and what's carried from one committee to the next.
-import ./playing { Game, after_first_win, for_the_club, in_debate, left }
+import ./playing { Game, after_first_win, in_debate, left, working_party_of_seed_7 }
 import ./sheds { Shed }
 
 // Checks a count's screen against the rule for points, and returns what it's worth.
@@ -13,7 +13,7 @@ fn Game.expect_worth(edit self, defeats: Int, score: Int) -> Int {
 }
 
 test "a meeting shows what carrying would earn now" {
-  var game = for_the_club()
+  var game = working_party_of_seed_7()
   expect game.shows("Worth 30 · Score 0")
   game.tap(left, 1)
   expect game.shows("Worth 35 · Score 0")
@@ -38,7 +38,7 @@ test "a win adds what it's worth to the score at the count" {
 }
 
 test "a defeat earns nothing, and takes 10 off the committee's next meeting" {
-  var game = for_the_club()
+  var game = working_party_of_seed_7()
   for worth in [30, 20, 10, 0, 0] {
     expect game.shows("Worth {worth} · Score 0")
     game.press(" ")

@@ -1,5 +1,7 @@
 // How the two motions move: the player's keys, the speed limit, and the rival's first aim.
-import ./playing { MixedKey, after_first_win, down, for_the_club, in_debate, left, mixed_keys }
+import ./playing {
+  MixedKey, after_first_win, down, in_debate, left, mixed_keys, working_party_of_seed_7,
+}
 import ./sheds { Shed }
 import ./ticks
 
@@ -27,7 +29,7 @@ test "arrows, WASD and hjkl all steer" {
   ] {
     game.press(key)
     game.wait(200ms)
-    expect game.screen().contains("@@ {shed}")
+    expect game.shows("@@ {shed}")
   }
 }
 
@@ -45,7 +47,7 @@ test "WASD and hjkl steer as capitals too" {
   ] {
     game.press(key)
     game.wait(500ms)
-    expect game.screen().contains("@@ {shed}")
+    expect game.shows("@@ {shed}")
   }
 }
 
@@ -85,7 +87,7 @@ test "a held key moves five squares a second, and doesn't hurry or hold up the c
 
   expect game.app.meeting.verdict is none
   game.session.advance(10ms)
-  expect game.screen().contains(" of 5 seats.")
+  expect game.shows(" of 5 seats.")
 }
 
 test "however keys are mixed, the proposal moves one square in a fifth of a second at most" (
@@ -116,9 +118,9 @@ test "the player can steer after the chair has called the vote" {
   expect game.app.meeting.call?.caller == :chair
   game.press(left)
   game.wait(3950ms)
-  expect game.screen().contains("@@ 46 bikes, £8,000") and game.screen().contains("VOTE IN 1")
+  expect game.shows("@@ 46 bikes, £8,000") and game.shows("VOTE IN 1")
   game.wait(50ms)
-  expect game.screen().contains("1:05.0 Motion")
+  expect game.shows("1:05.0 Motion")
 }
 
 // Between them, the four delays try a key before every tick, from the first to the last.
@@ -143,7 +145,7 @@ test "the player can steer from the opening until the count, whoever calls the v
 test "Mr Dimmock and Miss Pargeter each first aim in their own time, and at their own distance" {
   (is_second, time, aim) =
     each((false, 3550ms, "42 bikes, £4,500"), (true, 2550ms, "26 bikes, £4,000"))
-  var game = if is_second { after_first_win() } else { for_the_club() }
+  var game = if is_second { after_first_win() } else { working_party_of_seed_7() }
   if is_second { game.open_next_meeting() }
   game.wait(time - ticks.length)
   expect game.shows("## 26 bikes, £4,500") and game.shows("redrafting")
