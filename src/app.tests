@@ -1,5 +1,5 @@
 import ./council { Councilor }
-import ./dodging { refuge }
+import ./dodging { next_move }
 import ./sheds { Shed }
 import ./speech { Speech }
 import ./watching { club_shed, wander }
@@ -8,14 +8,7 @@ import ./watching { club_shed, wander }
 fn App.attend(edit self, dodges: Bool) -> Bool {
   @proceed()
   while @screen is :playing {
-    if dodges and @meeting.proposal.can_step() {
-      if @meeting.proposal.shed.direction_to(refuge(@meeting)) is some(step) {
-        @steer(step)
-      } else {
-        @call_vote()
-      }
-    }
-
+    if dodges and @meeting.proposal.can_step() { next_move(@meeting).make(edit self) }
     @tick()
   }
 

@@ -18,11 +18,30 @@ pub fn refuge(played: Meeting) -> Shed {
   winners.min_by(shed => here.steps_to(shed)) else here
 }
 
-table letter_key(direction: Direction) -> Str {
-  :smaller => "a"
-  :bigger  => "d"
-  :cheaper => "s"
-  :dearer  => "w"
+pub type Move = step(Direction) | call_vote
+
+// A step toward the refuge or, once there, a call of the vote.
+pub fn next_move(played: Meeting) -> Move {
+  direction = played.proposal.shed.direction_to(refuge(played)) else return :call_vote
+  :step(direction)
+}
+
+pub fn Move.key(self) -> Text {
+  match self {
+    :step(:smaller) => "a"
+    :step(:bigger) => "d"
+    :step(:cheaper) => "s"
+    :step(:dearer) => "w"
+    :call_vote => " "
+  }
+}
+
+// Does what the move's key would, without the view.
+pub fn Move.make(self, edit app: App) {
+  match self {
+    :step(direction) => app.steer(direction)
+    :call_vote => app.call_vote()
+  }
 }
 
 // `delay` is the time from this key to the next.
@@ -40,19 +59,14 @@ pub fn play_until(edit app: App, screen: Screen) -> List<Keystroke> {
       keystroke.key = "p"
       app.pause()
     } else {
-      keystroke = Keystroke { key: dodge(edit app), delay: ticks.length * motion.ticks_per_step }
+      move = next_move(app.meeting)
+      move.make(edit app)
+      for _ in 0..motion.ticks_per_step { app.tick() }
+      keystroke = Keystroke { key: move.key(), delay: ticks.length * motion.ticks_per_step }
     }
 
     keystrokes.push(keystroke)
   }
 
   keystrokes
-}
-
-// Takes a step toward the refuge or calls the vote from it, waits a turn, and returns the key.
-fn dodge(edit app: App) -> Text {
-  step = app.meeting.proposal.shed.direction_to(refuge(app.meeting))
-  if step is some(direction) { app.steer(direction) } else { app.call_vote() }
-  for _ in 0..motion.ticks_per_step { app.tick() }
-  if step is some(direction) { letter_key(direction) } else { " " }
 }

@@ -3,8 +3,8 @@
 import extra/term_ui as ui
 import ./agenda
 import ./app { App }
-import ./dodging { refuge }
-import ./sheds { Direction, Shed }
+import ./dodging { next_move }
+import ./sheds { Shed }
 import ./ticks
 import ./view
 import ./watching { club_shed }
@@ -12,18 +12,12 @@ import ./watching { club_shed }
 // The keys
 
 pub const left = "\x1b[D"
-
+pub const right = "\x1b[C"
 pub const down = "\x1b[B"
+pub const up = "\x1b[A"
 
-table arrow_key(direction: Direction) -> Str {
-  :smaller => left
-  :bigger  => "\x1b[C"
-  :cheaper => down
-  :dearer  => "\x1b[A"
-}
-
-pub const mixed_keys: List<Text> = [left, down, "\x1b[C", "\x1b[A", "p\r", "P\r", " "]
-  + "wasdhjklfWASDHJKLF".char_list().map(key => "{key}")
+pub const mixed_keys: List<Text> =
+  [left, down, right, up, "p\r", "P\r", " "] + "wasdhjklfWASDHJKLF".char_list().map(key => "{key}")
 
 pub type MixedKey = Int where 0 <= it < mixed_keys.size
 
@@ -114,8 +108,7 @@ pub fn Game.dodge_until_the_count(edit self) {
   while @app.screen is :playing {
     expect @app.meeting.now == 4 * waits  // The clock runs at one pace in every committee.
     waits += 1
-    step = @app.meeting.proposal.shed.direction_to(refuge(@app.meeting))
-    @press(if step is some(direction) { arrow_key(direction) } else { " " })
+    @press(next_move(@app.meeting).key())
     @wait(200ms)
   }
 }

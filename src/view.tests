@@ -3,7 +3,7 @@
 import ./app { Screen }
 import ./dodging { play_until }
 import ./minutes
-import ./playing { Game, in_debate, outcome }
+import ./playing { Game, in_debate, outcome, up }
 
 // Checks the screen after a count, and returns whether the count was won.
 fn Game.expect_minutes(edit self) -> Bool {
@@ -43,7 +43,7 @@ test "the minutes follow the verdict, and scroll back to the opening" {
   expect screen.contains("Roll call") and screen.contains("deserted")
   expect screen.contains("1:05.0 Motion") and not screen.contains("0:00.0")
 
-  game.press("\x1b[A".repeat(game.app.meeting.crossings.size))
+  game.press(up.repeat(game.app.meeting.crossings.size))
   expect game.shows("0:00.0 Abbott")
 }
 

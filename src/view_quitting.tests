@@ -1,5 +1,7 @@
 // Quitting, and the question that comes first while the map is showing.
-import ./playing { Game, after_first_win, down, in_debate, left, working_party_of_seed_7 }
+import ./playing {
+  Game, after_first_win, down, in_debate, left, right, up, working_party_of_seed_7,
+}
 
 const question = " Quit, and lose this game? y quit · Enter go back"
 
@@ -101,7 +103,7 @@ test "at the question, no key but y, Y and Enter does anything, then or afterwar
   var game = at_the_map(), untouched = copy game
   game.press("q")
   asked = game.screen()
-  for key in [left, down, "\x1b[C", "\x1b[A"] + List.filled_by(95, at => "{Char(u8(' ' + at))}") {
+  for key in [left, down, right, up] + List.filled_by(95, at => "{Char(u8(' ' + at))}") {
     if key is not "y" | "Y" { game.press(key) }
     expect game.screen() == asked and not game.session.has_quit()
   }

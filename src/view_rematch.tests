@@ -2,7 +2,7 @@
 import ./app { App, Screen }
 import ./dodging { play_until }
 import ./playing {
-  Game, MixedKey, after_first_win, in_debate, mixed_keys, outcome, working_party_of_seed_7,
+  Game, MixedKey, after_first_win, in_debate, mixed_keys, outcome, up, working_party_of_seed_7,
 }
 import ./sheds { Direction }
 import ./watching { club_shed }
@@ -140,7 +140,7 @@ test "a rematch's minutes open at their end, wherever the last were scrolled to"
 
     game.press("\r")
     tries.push(game.screen())
-    game.press("\x1b[A".repeat(3))
+    game.press(up.repeat(3))
     expect not game.shows("Motion lost")
     game.open_rematch()
   }

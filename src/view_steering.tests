@@ -1,6 +1,6 @@
 // How the two motions move: the player's keys, the speed limit, and the rival's first aim.
 import ./playing {
-  MixedKey, after_first_win, down, in_debate, left, mixed_keys, working_party_of_seed_7,
+  MixedKey, after_first_win, down, in_debate, left, mixed_keys, right, up, working_party_of_seed_7,
 }
 import ./sheds { Shed }
 import ./ticks
@@ -19,7 +19,7 @@ fn shed_after_alternating(keys: [Str; 2]) -> Shed {
 
 test "arrows, WASD and hjkl all steer" {
   [smaller, cheaper, bigger, dearer] =
-    each([left, down, "\x1b[C", "\x1b[A"], ["a", "s", "d", "w"], ["h", "j", "l", "k"])
+    each([left, down, right, up], ["a", "s", "d", "w"], ["h", "j", "l", "k"])
   var game = in_debate()
   for (key, shed) in [
     (smaller, "46 bikes, £8,000"),
