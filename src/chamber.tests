@@ -1,6 +1,7 @@
 import extra/tui { Frame }
 import ./agenda { stages }
 import ./rival { Tactics }
+import ./staging { asleep }
 import ./watching { club_shed, opened, style_of, wander }
 
 fn drawn(meeting: Meeting) -> Frame {
@@ -25,13 +26,12 @@ fn sidebar(frame: Frame) -> List<Text> {
 fn bottom_line(frame: Frame) -> Text { "{frame.text().lines()[21].trim()}" }
 
 // The first seats are opposed, the next are tied between the motions, and the last are in favor.
-fn divided(noes: Size, undecided: Size, ayes: Size, redraft_ticks: Size = 10_000) -> Meeting {
+fn divided(noes: Size, undecided: Size, ayes: Size, tactics: Tactics = asleep) -> Meeting {
   sizes = List.filled(noes, 24) + List.filled(undecided, 12) + List.filled(ayes, 0)
   councilors = List.filled_by(sizes.size, seat => {
     Councilor { ideal: Shed { size: sizes[seat], cost: seat } }
   })
 
-  tactics = Tactics { standoff: 1, redraft_ticks }
   Meeting(councilors, Shed { size: 8, cost: 8 }, Shed { size: 16, cost: 8 }, club_shed, tactics, 1)
 }
 
@@ -76,7 +76,8 @@ test "the countdown's seconds and bar run out together, at the count" {
 
 test "the rival's fuse has a dot for each half second of redrafting" {
   (redraft_ticks, fuse) = each((70, "•••••••"), (11, "••"), (10, "•"), (1, "•"))
-  expect sidebar(drawn(divided(2, 0, 3, redraft_ticks)))[2] == "   redrafting {fuse}"
+  meeting = divided(2, 0, 3, Tactics { standoff: 1, redraft_ticks })
+  expect sidebar(drawn(meeting))[2] == "   redrafting {fuse}"
 }
 
 fn described(shed: Shed) -> Text {

@@ -1,9 +1,6 @@
 import ./agenda { stages }
-import ./rival { Tactics }
+import ./staging { asleep, eager, three_in_a_row }
 import ./watching { club_shed, opened, style_of, wander }
-
-// With this seed, the first speech sways only the last councilor, toward a bigger shed.
-const seed = 42
 
 fn cheapest(size: sheds.SizeStep) -> Shed { Shed { size, cost: 0 } }
 
@@ -13,9 +10,7 @@ fn meeting_with(
   amendment: sheds.SizeStep,
   club: Shed = club_shed,
 ) -> Meeting {
-  councilors = [cheapest(0), cheapest(4), cheapest(8)].map(ideal => Councilor { ideal })
-  tactics = Tactics { standoff: 1, redraft_ticks: 0 }
-  Meeting(councilors, cheapest(proposal), cheapest(amendment), club, tactics, seed)
+  three_in_a_row([0, 4, 8], proposal, amendment, cost: 0, club: club, tactics: eager)
 }
 
 fn frame_of(meeting: Meeting) -> Frame {
@@ -105,7 +100,6 @@ test "a councilor drifts across the screen the way that their arrow points" {
 
   var arrows = Set<Char>()
   for speech_seed in 0..30 {
-    asleep = Tactics { standoff: 1, redraft_ticks: 10_000 }
     var meeting =
       Meeting(councilors, cheapest(0), cheapest(24), club_shed, asleep, u64(speech_seed))
     (arrow_column, row) = find_cell(meeting, char => char is '←' | '→' | '↑' | '↓')
@@ -128,9 +122,7 @@ test "a councilor drifts across the screen the way that their arrow points" {
 
 // Cobb is the one whom the first speech sways, toward a bigger shed.
 fn cobb_after(ticks: Int, birch: sheds.SizeStep, cobb: sheds.SizeStep) -> Text {
-  councilors = [cheapest(0), cheapest(birch), cheapest(cobb)].map(ideal => Councilor { ideal })
-  asleep = Tactics { standoff: 1, redraft_ticks: 10_000 }
-  var meeting = Meeting(councilors, cheapest(2), cheapest(6), club_shed, asleep, seed)
+  var meeting = three_in_a_row([0, birch, cobb], proposal: 2, amendment: 6, cost: 0)
   for _ in 0..ticks { meeting.tick(none) }
   "c{drawn(meeting)[16].cut('c').1?.char_list().first() else panic("Cobb isn't on the map")}"
 }
@@ -291,8 +283,8 @@ test "in a crowded corner, nothing on a square is hidden while it has a half to 
     Shed { size: proposal.0, cost: proposal.1 },
     Shed { size: amendment.0, cost: amendment.1 },
     Shed { size: club.0, cost: club.1 },
-    Tactics { standoff: 1, redraft_ticks: 0 },
-    seed,
+    eager,
+    seed: 42,
   )
 
   for step in steps {

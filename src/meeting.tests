@@ -1,17 +1,8 @@
+import ./staging { eager, three_in_a_row }
 import ./watching { club_shed }
 
-// With this seed, the first speech sways only the last councilor, toward a bigger shed.
-const seed = 42
-
-const asleep = Tactics { standoff: 1, redraft_ticks: 10_000 }
-
+// A shed on the row where everyone stands.
 fn sized(size: sheds.SizeStep) -> Shed { Shed { size, cost: 8 } }
-
-// Everyone stands on one row. The councilor at 10 is midway between the two motions.
-fn hung_meeting(tactics: Tactics = asleep) -> Meeting {
-  councilors = [sized(2), sized(10), sized(20)].map(ideal => Councilor { ideal })
-  Meeting(councilors, sized(6), sized(14), club_shed, tactics, seed)
-}
 
 fn Meeting.wait(edit self, duration: Int) {
   for _ in 0..duration { @tick(none) }
@@ -22,12 +13,12 @@ fn Meeting.walk(edit self, direction: Direction, steps: Int) {
 }
 
 test "councilors take sides as the meeting opens, unless they're tied" {
-  sides = hung_meeting().councilors.map(councilor => councilor.side)
+  sides = three_in_a_row().councilors.map(councilor => councilor.side)
   expect sides == [:proposal, :undecided, :amendment]
 }
 
 test "a supporter stays through a tie, and deserts one step later" {
-  var meeting = hung_meeting()
+  var meeting = three_in_a_row()
   meeting.walk(:bigger, 1)
   meeting.walk(:smaller, 1)
   expect meeting.councilors[1].side == :proposal
@@ -40,7 +31,7 @@ test "a supporter stays through a tie, and deserts one step later" {
 }
 
 test "the count comes five seconds after the first call" {
-  var meeting = hung_meeting()
+  var meeting = three_in_a_row()
   meeting.walk(:bigger, 1)
   meeting.call_vote()
   meeting.wait(99)
@@ -52,7 +43,7 @@ test "the count comes five seconds after the first call" {
 }
 
 test "a majority can be won on the last tick" {
-  var meeting = hung_meeting()
+  var meeting = three_in_a_row()
   meeting.call_vote()
   meeting.wait(99)
   meeting.tick(:bigger)
@@ -60,7 +51,7 @@ test "a majority can be won on the last tick" {
 }
 
 test "a majority can be lost on the last tick" {
-  var meeting = hung_meeting()
+  var meeting = three_in_a_row()
   meeting.walk(:bigger, 1)
   meeting.walk(:smaller, 1)
   meeting.call_vote()
@@ -70,7 +61,7 @@ test "a majority can be lost on the last tick" {
 }
 
 test "the chair calls the vote after a minute, and nothing moves after the count" {
-  var meeting = hung_meeting()
+  var meeting = three_in_a_row()
   meeting.wait(1300)
   expect meeting.call == Call { tick: 1200, caller: :chair } and meeting.verdict == :lost
 
@@ -79,7 +70,7 @@ test "the chair calls the vote after a minute, and nothing moves after the count
 }
 
 test "a rival walks over at the speed limit, and peels everyone away from an idle player" {
-  var meeting = hung_meeting(Tactics { standoff: 1, redraft_ticks: 40 })
+  var meeting = three_in_a_row(tactics: Tactics { standoff: 1, redraft_ticks: 40 })
   meeting.walk(:cheaper, 8)
   meeting.wait(8)
   expect meeting.amendment.shed == sized(14)
@@ -92,17 +83,15 @@ test "a rival walks over at the speed limit, and peels everyone away from an idl
 }
 
 test "a councilor who drifts over the line changes sides, and then the next speaker rises" {
-  councilors = [sized(0), sized(1), sized(9)].map(ideal => Councilor { ideal })
-  var meeting = Meeting(councilors, sized(6), sized(14), club_shed, asleep, seed)
+  var meeting = three_in_a_row([0, 1, 9])
   meeting.wait(110)
   expect meeting.crossings[3..] == [Crossing { tick: 90, seat: 2, from: :proposal, to: :amendment }]
   expect meeting.speech.began == 110
 }
 
 test "every speech of a meeting moves those whom it swayed, even during the countdown" {
-  // With this seed, no drift is stopped by a colleague or an edge.
-  councilors = [sized(6), sized(12), sized(18)].map(ideal => Councilor { ideal })
-  var meeting = Meeting(councilors, sized(6), sized(14), club_shed, asleep, seed)
+  // From these squares, no drift is stopped by a colleague or an edge.
+  var meeting = three_in_a_row([6, 12, 18])
   for number in 0..11 {
     expect meeting.speech.began == 110 * number
     before = meeting.councilors
@@ -120,16 +109,14 @@ test "every speech of a meeting moves those whom it swayed, even during the coun
 }
 
 test "two meetings can look alike although their speeches differ, and the rival can't tell" {
-  eager = Tactics { standoff: 1, redraft_ticks: 0 }
-  councilors = [sized(2), sized(10), sized(20)].map(ideal => Councilor { ideal })
-  one = Meeting(councilors, sized(6), sized(14), club_shed, eager, seed)
-  other = Meeting(councilors, sized(6), sized(14), sized(2), eager, seed + 1)
+  one = three_in_a_row(tactics: eager)
+  other = three_in_a_row(club: sized(2), tactics: eager, seed: 43)
   expect one.speech != other.speech
   expect rival_sees_only_the_map(one, other, :smaller, :bigger)
 }
 
 test "a request makes the next speech the player's, and spends it as it begins" {
-  var meeting = hung_meeting()
+  var meeting = three_in_a_row()
   meeting.wait(each(0, 109))
   meeting.ask_for_floor()
   meeting.wait(109 - meeting.now)
@@ -143,8 +130,7 @@ test "a request makes the next speech the player's, and spends it as it begins" 
 
 test "however often the player asks, they make only the speeches that they have left" {
   left = each(0, 1, 2)
-  councilors = [sized(2), sized(10), sized(20)].map(ideal => Councilor { ideal })
-  var meeting = Meeting(councilors, sized(6), sized(14), club_shed, asleep, seed, left)
+  var meeting = three_in_a_row(speeches_left: left)
   while meeting.verdict is none {
     meeting.ask_for_floor()
     meeting.tick(none)
@@ -155,7 +141,7 @@ test "however often the player asks, they make only the speeches that they have 
 
 test "a request in the countdown is refused, unless the speech lands by the very tick of the count" {
   (call_at, speeches_left) = each((9, 2), (10, 2), (11, 2), (89, 2), (90, 1), (91, 1))
-  var meeting = hung_meeting()
+  var meeting = three_in_a_row()
   meeting.wait(call_at)
   meeting.call_vote()
   meeting.ask_for_floor()
@@ -165,7 +151,7 @@ test "a request in the countdown is refused, unless the speech lands by the very
 }
 
 test "a step on the tick when the player rises counts toward who is nearest" {
-  var meeting = hung_meeting()
+  var meeting = three_in_a_row()
   meeting.ask_for_floor()
   meeting.wait(109)
   (step, nearest) = each((Direction.cheaper, 0), (Direction.bigger, 1))
@@ -176,7 +162,7 @@ test "a step on the tick when the player rises counts toward who is nearest" {
 // The calls fall on every tick of the first two speeches, and of the last before the chair calls.
 test "whenever the vote is called, a speech is spent exactly when it moves someone by the count" {
   call_at = if each(false, true) { each(1090..=1200) } else { each(0..=220) }
-  var meeting = hung_meeting()
+  var meeting = three_in_a_row()
   meeting.wait(call_at)
   asks_first = each(false, true)
   if asks_first { meeting.ask_for_floor() }

@@ -1,21 +1,10 @@
-import ./council { Councilor }
-import ./rival { Tactics }
-import ./sheds { Direction, Shed }
-import ./watching { club_shed }
+import ./sheds { Direction }
+import ./staging { three_in_a_row }
 
 // Birch stands midway between the motions, and the rival never stirs. The player takes one step
 // every half second.
 fn meeting_after(steps: [Direction]) -> Meeting {
-  councilors = [1, 10, 22].map(size => Councilor { ideal: Shed { size, cost: 8 } })
-  asleep = Tactics { standoff: 1, redraft_ticks: 10_000 }
-  var played = Meeting(
-    councilors,
-    Shed { size: 6, cost: 8 },
-    Shed { size: 14, cost: 8 },
-    club_shed,
-    asleep,
-    42,
-  )
+  var played = three_in_a_row([1, 10, 22])
   for step in steps {
     for _ in 0..9 { played.tick(none) }
     played.tick(step)
