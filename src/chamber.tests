@@ -1,15 +1,11 @@
 import extra/tui { Frame }
 import ./agenda { stages }
+import ./rendering { render_once }
 import ./rival { Tactics }
 import ./staging { asleep }
 import ./watching { club_shed, opened, style_of, wander }
 
-fn drawn(meeting: Meeting) -> Frame {
-  var session = ui.Session.new((80, 22))
-  session.render((edit provider) => with ui.View = edit provider {
-    show(meeting, Award.of(meeting, 0), [])
-  })
-}
+fn drawn(meeting: Meeting) -> Frame { render_once(:chamber(meeting), (80, 22)) }
 
 // The lines to the right of the map, which is 57 columns wide.
 fn sidebar(frame: Frame) -> List<Text> {

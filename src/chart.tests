@@ -1,6 +1,6 @@
 import ./agenda { stages }
 import ./staging { asleep, eager, three_in_a_row }
-import ./watching { club_shed, opened, style_of, wander }
+import ./watching { club_shed, gap, opened, style_of, wander }
 
 fn cheapest(size: sheds.SizeStep) -> Shed { Shed { size, cost: 0 } }
 
@@ -145,8 +145,6 @@ test "a speech that the count will cut off puts no arrow on the map" {
   while meeting.speech.began == 0 { meeting.tick(none) }
   expect not cells(meeting).any(line => line.any(char => char is '←' | '→' | '↑' | '↓'))
 }
-
-fn gap(a: Shed, b: Shed) -> Int { (a.size - b.size).pow(2) + (a.cost - b.cost).pow(2) }
 
 // Plays on until the next speaker or the count, and returns the way that each councilor first goes.
 fn foreseen_arrows(meeting: Meeting) -> Map<Seat, Text> {

@@ -1,3 +1,4 @@
+import ./rendering { render_once }
 import ./watching { award_at }
 
 const mixed_awards: List<Award> = [
@@ -14,10 +15,7 @@ test "the humblest shed has one rack and a tarpaulin" {
 }
 
 fn page_for(shed: Shed, defeats: Size, awards: [Award] = mixed_awards) -> Text {
-  var session = ui.Session.new((80, 22))
-  session
-    .render((edit provider) => with ui.View = edit provider { show(shed, defeats, awards) })
-    .text()
+  render_once(:finale(shed, defeats, awards), (80, 22)).text()
 }
 
 test "any shed and its resolution fit on the page" (shed: Shed) {

@@ -2,8 +2,9 @@
 import extra/tui { Frame }
 import ./agenda { Stage, stages }
 import ./council { Side }
+import ./rendering { Scene, render_once }
 import ./sheds { Shed }
-import ./watching { award_at, opened, style_of, wander }
+import ./watching { award_at, gap, opened, style_of, wander }
 
 // A clerk sees where everyone stands, and works out the sides without the meeting's own record.
 type Clerk { sides: List<Side>, desertions: List<List<Text>>, notes: List<Text> = [] }
@@ -11,8 +12,6 @@ type Clerk { sides: List<Side>, desertions: List<List<Text>>, notes: List<Text> 
 fn Clerk.new(seats: Size) -> Clerk {
   Clerk { sides: List.filled(seats, Side.undecided), desertions: List.filled(seats, List<Text>()) }
 }
-
-fn gap(a: Shed, b: Shed) -> Int { (a.size - b.size).pow(2) + (a.cost - b.cost).pow(2) }
 
 fn Clerk.watch(edit self, played: Meeting) {
   time = ticks.clock(played.now)
@@ -76,9 +75,10 @@ const book_size = (80, 21)
 const minutes_per_page = 19
 
 fn book_after(edit session: ui.Session, keys: Str, played: Meeting) -> Frame {
-  _ = session.render((edit provider) => with ui.View = edit provider { show_all(played) })
+  var book = Scene.all_minutes(played)
+  _ = book.render(edit session)
   session.send_keys(keys)
-  session.render((edit provider) => with ui.View = edit provider { show_all(played) })
+  book.render(edit session)
 }
 
 type Panel = roll_call | minutes
@@ -119,8 +119,7 @@ test "scrolling up through the minutes shows every entry, in order" {
 
 test "during a meeting the latest entries are shown, and only desertions stand out" {
   attend(each(stages), 1, (played, clerk) => if played.now % 20 == 0 {
-    var session = ui.Session.new((22, 10))
-    frame = session.render((edit provider) => with ui.View = edit provider { show_latest(played) })
+    frame = render_once(:latest_minutes(played), (22, 10))
     latest = clerk.notes.last_items(9)
     expect frame.text().trim().lines().join("\n") == "Minutes\n" + latest.join("\n")
     for note in latest {
@@ -131,11 +130,7 @@ test "during a meeting the latest entries are shown, and only desertions stand o
 }
 
 fn working_for(award: Award) -> List<Text> {
-  var session = ui.Session.new((80, 2))
-  frame = session.render((edit provider) => with ui.View = edit provider {
-    show_points(award, [award_at(0), award])
-  })
-
+  frame = render_once(:points(award, [award_at(0), award]), (80, 2))
   frame.text().lines().map(line => "{line.trim()}")
 }
 

@@ -4,9 +4,9 @@ import extra/term_ui as ui
 import ./agenda
 import ./app { App }
 import ./dodging { next_move }
+import ./rendering { Scene }
 import ./sheds { Shed }
 import ./ticks
-import ./view
 import ./watching { club_shed }
 
 // The keys
@@ -59,10 +59,9 @@ pub fn Game.wait_for_the_count(edit self) {
 // Reading the screen
 
 pub fn Game.screen(edit self) -> Text {
-  frame = @session.render((edit provider) => with ui.View = edit provider {
-    ui.with_size((columns, rows) => view.show(edit @app, (columns, rows)))
-  })
-
+  var scene = Scene.game(@app)
+  frame = scene.render(edit @session)
+  if scene is :game(app) { @app = app }
   frame.text()
 }
 

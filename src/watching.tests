@@ -40,3 +40,6 @@ pub fn wander(edit played: Meeting) {
 pub fn style_of(frame: Frame, text: Str) -> Style? {
   frame.runs().flat_map(row => row).first_where(run => run.text.contains(text))?.style
 }
+
+// The square of the distance. It's the tests' own, so that a slip in the game's can't change both.
+pub fn gap(a: Shed, b: Shed) -> Int { (a.size - b.size).pow(2) + (a.cost - b.cost).pow(2) }
