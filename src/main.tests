@@ -72,6 +72,17 @@ test "a seed has to be a number" {
   expect main() == 2
 }
 
+test "a seed that's too large, or an operand, is refused, and the screen isn't taken over" {
+  (arguments, complaint) = each(
+    ("--seed 999999999999999999999999999999", "--seed is out of range"),
+    ("junk", "it doesn't take any operands"),
+  )
+
+  Env.arguments = arguments.words().map(word => "{word}")
+  expect main() == 2 and Stdout.out.is_empty()
+  expect Log.lines.any(line => line.contains(complaint))
+}
+
 test "the club's shed has to be a square, or the screen isn't taken over" {
   shed = each(
     "41,3000",
@@ -156,6 +167,11 @@ test "the club wants the shed that's named, or else the same one whenever the se
   for _ in 0..2 {
     expect briefing_with(["--seed", "7"]).contains("Club wants 14 bikes, £6,500.")  // 10 steps
   }
+}
+
+test "a seed may be negative" {
+  run_as_written()
+  expect briefing_with(["--seed", "-1"]).contains("Enter open the meeting")
 }
 
 // The cells of the map that hold a councilor's initial. The map lies between the title and the
@@ -259,6 +275,27 @@ test "a terminal that stalls in the countdown pauses the meeting, and Enter runs
   expect back.contains("VOTE IN 4") and back.contains("PAUSED") and later == back
   expect last_moment.contains("VOTE IN 1") and not last_moment.contains("PAUSED")
   expect counted.contains("0:00.0 Vote called") and counted.contains("0:05.0 Motion lost")
+}
+
+test "an Enter that's pressed during a stall resumes the meeting once the stall ends" {
+  run_as_written()
+  Stdin.after(0s, "\r ")
+  Stdin.after(4100ms, "\r")
+  [back, counted] = shown_despite([(1200ms, 7s)], [7100ms, 11s]) else panic("two times")
+  expect back.contains("VOTE IN 4") and back.contains("Arrows steer")
+  expect counted.contains("0:05.0 Motion lost")
+}
+
+test "a q that's pressed during a stall asks first, and the meeting is paused behind the question" {
+  run_as_written()
+  Stdin.after(0s, "\r ")
+  Stdin.after(4100ms, "q")
+  Stdin.after(8s, "\r")
+  Stdin.after(9s, "\r")
+  [back, answered, counted] =
+    shown_despite([(1200ms, 7s)], [7100ms, 8900ms, 13s]) else panic("three times")
+  expect back.contains("VOTE IN 4") and back.contains("Quit, and lose this game?")
+  expect answered.contains("PAUSED") and counted.contains("0:05.0 Motion lost")
 }
 
 test "a terminal that stalls for a fifth of a second doesn't pause the meeting" {

@@ -3,7 +3,11 @@
 import ./app { Screen }
 import ./dodging { play_until }
 import ./minutes
-import ./playing { Game, in_debate, outcome, up }
+import ./playing { Game, down, in_debate, left, outcome, right, up, working_party_of_seed_7 }
+import ./watching { club_shed }
+
+const home = "\x1b[H"
+const end = "\x1b[F"
 
 // Checks the screen after a count, and returns whether the count was won.
 fn Game.expect_minutes(edit self) -> Bool {
@@ -29,6 +33,15 @@ test "the game opens with a briefing, and the meeting waits for Enter" {
   expect game.app.meeting.now == 0
 }
 
+test "a larger terminal has the same page in its middle" {
+  var game = Game(7, club_shed)
+  indented = game.screen().lines().map(line => " ".repeat(10) + line)
+  expected = List.filled(8, Text()) + indented + List.filled(9, Text())
+  game.session.resize((101, 41))
+  expect game.screen().split('\n').map(line => line.pad_end(101))
+    == expected.map(line => line.pad_end(101))
+}
+
 test "the minutes follow the verdict, and scroll back to the opening" {
   var game = in_debate()
   while game.app.screen is :playing {
@@ -45,6 +58,23 @@ test "the minutes follow the verdict, and scroll back to the opening" {
 
   game.press(up.repeat(game.app.meeting.crossings.size))
   expect game.shows("0:00.0 Abbott")
+}
+
+test "Home and End go to the two ends of the minutes" {
+  var game = working_party_of_seed_7()
+  for _ in 0..2 {
+    for (key, times) in [(left, 20), (down, 14), (right, 20), (up, 14)] { game.tap(key, times) }
+  }
+
+  game.wait_for_the_count()
+  game.press("\r")
+  at_the_end = game.screen()
+  expect game.shows("1:05.0 Motion lost") and not game.shows("0:00.0")
+
+  game.press(home)
+  expect game.screen().lines()[2].contains("0:00.0 Abbott joins") and not game.shows("Motion lost")
+  game.press(end)
+  expect game.screen() == at_the_end
 }
 
 test "a whole game is played by its keys, and each screen tells what happened" {

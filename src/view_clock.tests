@@ -25,6 +25,19 @@ test "a pause stops the clock and ignores the controls" {
   expect game.app.meeting.proposal.shed == Shed { size: 23, cost: 15 }
 }
 
+test "a second p doesn't resume the meeting, and Enter does" {
+  var game = working_party_of_seed_7()
+  game.press("p")
+  paused = game.screen()
+  game.press("p")
+  game.wait(2s)
+  expect game.screen() == paused and game.shows("PAUSED")
+
+  game.press("\r")
+  game.wait(1s)
+  expect game.shows("Arrows steer") and game.shows("vote in 59 s")
+}
+
 test "a capital P pauses, and other capitals neither steer nor resume" {
   var game = in_debate(seed: 7)
   game.wait(1s)

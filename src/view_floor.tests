@@ -1,5 +1,6 @@
 // Taking the floor: asking for it, whom a speech sways, and speeches that would come too late.
-import ./playing { Game, down, left, working_party_of_seed_7 }
+import ./playing { Game, down, in_debate, left, working_party_of_seed_7 }
+import ./sheds { Shed }
 import ./ticks
 
 // The letters on the screen that have an arrow after them.
@@ -69,6 +70,21 @@ test "those who are nearest as the player begins are swayed, wherever they steer
   game.tap(each(left, down, "d"), 10)
   game.wait_until(10500ms)
   expect game.ideals() == ["40 bikes, £4,500", "26 bikes, £6,500", cobb, desai, ellis]
+}
+
+test "a speech is spent even if nobody whom it swayed is free to move" {
+  var game = in_debate(7, Shed { size: 19, cost: 8 })
+  expect game.shows("() 40 bikes, £4,500")
+  game.press("f")
+  game.wait_until(6s)
+  game.press("f")
+  game.wait_until(11s)
+  before = game.ideals()
+  expect game.shows("0:11.0 You speak") and game.arrows() == ""
+  expect before[0] == "40 bikes, £4,500" and before[3] == "40 bikes, £4,000"
+
+  game.wait_until(16500ms)
+  expect game.ideals() == before and game.shows("0 speeches left")
 }
 
 test "a request survives a pause, but can't be made during one" {

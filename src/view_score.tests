@@ -1,5 +1,5 @@
 // What a meeting is worth, and what's carried from one committee to the next.
-import ./playing { Game, after_first_win, in_debate, left, working_party_of_seed_7 }
+import ./playing { Game, after_first_win, down, in_debate, left, working_party_of_seed_7 }
 import ./sheds { Shed }
 
 // Checks a count's screen against the rule for points, and returns what it's worth.
@@ -35,6 +35,25 @@ test "a win adds what it's worth to the score at the count" {
   expect game.shows("✓  1. Shed Working Party        3 of 5 seats to win    40 points")
   expect game.shows("A win earns 100 points") and game.shows("but never below 0.")
   expect game.shows("f  Take the floor, twice a committee.")
+}
+
+test "a second win adds to the score, and the briefing gives each committee's own points" {
+  var game = after_first_win()
+  game.open_next_meeting()
+  game.press(" ")
+  game.tap(left, 3)
+  game.tap(down, 6)
+  game.wait_for_the_count()
+  expect game.shows("CARRIED, with 5 of 7 seats.") and game.shows("@@ 24 bikes, £3,500")
+  expect game.shows("Score 95")
+
+  game.press("\r\r")
+  lines = game.screen().lines().map(line => "{line.trim()}")
+  expect lines.filter(line => line.contains("seats to win"))[..3] == [
+    "✓  1. Shed Working Party        3 of 5 seats to win    40 points",
+    "✓  2. Amenities Subcommittee    4 of 7 seats to win    55 points",
+    ">  3. Planning Committee        5 of 9 seats to win",
+  ]
 }
 
 test "a defeat earns nothing, and takes 10 off the committee's next meeting" {
