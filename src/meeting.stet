@@ -19,6 +19,10 @@ pub data Call { tick: Tick, caller: Caller }
 
 pub type Verdict = carried | lost
 
+// The claims in this file give their times as figures, and avoid the code's constants and helpers,
+// so that a slip in one of those can't change a claim too. There are 20 ticks to a second.
+// - A speech begins every 110 ticks, and lands 80 ticks after it begins.
+// - The chair calls the vote at tick 1200, and a vote is counted 100 ticks after it's called.
 pub type Meeting {
   pub readonly now: Tick = 0,
   pub readonly councilors: List<Councilor>,
@@ -131,6 +135,15 @@ pub fn Meeting.with_speeches_left(self, speeches_left: SpeechCount) -> Meeting {
   Meeting { ..self, speeches_left }
 }
 
+// The tick of the count. Until the vote is called, this supposes that it's left to the chair.
+fn count_tick(call: Call?) -> Int { (call?.tick else debate_ticks) + countdown_ticks }
+
+// Whether the speech that follows `current` would land by the count. That's always false after the
+// count, since the meeting stops there, before the next speech has even begun.
+fn has_time_for_next_speech(current: Speech, call: Call?) -> Bool {
+  current.next_landing() <= count_tick(call)
+}
+
 // Starts the countdown. Calling again doesn't restart it. A request for the floor lapses, unspent,
 // if that leaves too little time for the speech to land.
 pub fn Meeting.call_vote(edit self) {
@@ -141,15 +154,12 @@ pub fn Meeting.call_vote(edit self) {
   if @call is not none { return }
 
   call = Call { tick: @now, caller: :player }
-  if @speech.next_landing() > latest_count(call) { @wants_floor = false }
+  if not has_time_for_next_speech(@speech, call) { @wants_floor = false }
   @call = call
 }
 
-// The tick of the count or, if the vote hasn't been called, the last on which it could come.
-fn latest_count(call: Call?) -> Int { (call?.tick else debate_ticks) + countdown_ticks }
-
 pub fn Meeting.can_ask_for_floor(self) -> Bool {
-  @speeches_left > 0 and not @wants_floor and @speech.next_landing() <= latest_count(@call)
+  @speeches_left > 0 and not @wants_floor and has_time_for_next_speech(@speech, @call)
 }
 
 // Makes the next speech the player's, if they have one left and it would land by the count.
@@ -165,14 +175,14 @@ pub fn Meeting.ticks_left(self) -> Int {
   claim @now + result == if @call is some(call) { call.tick + 100 } else { 1200 }
   claim result >= 0 and (result == 0) == (@verdict is not none)
 
-  deadline = if @call is some(call) { call.tick + countdown_ticks } else { debate_ticks }
+  deadline = if @call is none { debate_ticks } else { count_tick(@call) }
   deadline - @now
 }
 
 // By seat, the way that each councilor will next drift before this speech or the meeting is over.
 pub fn Meeting.drifts_to_come(self) -> List<Direction?> {
   // A vote that's called from now on is counted too late to cut this speech off.
-  @speech.drifts_to_come(@councilors, @now, until: latest_count(@call))
+  @speech.drifts_to_come(@councilors, @now, until: count_tick(@call))
 }
 
 // Plays one tick, in which the player asks for this step.
@@ -278,13 +288,12 @@ pub fn Meeting.tick(edit self, step: Direction?) {
 
   @crossings.append(council.canvass(edit @councilors, @proposal.shed, @amendment.shed, @now))
 
-  if @call is some(call) {
-    if @now == call.tick + countdown_ticks {
-      @verdict = if council.has_majority(@councilors) { :carried } else { :lost }
-    }
-  } else if @now == debate_ticks {
-    @call = Call { tick: @now, caller: :chair }
-  }
+  if @call is none and @now == debate_ticks { @call = Call { tick: @now, caller: :chair } }
+  if @now == count_tick(@call) { @verdict = count_vote(@councilors) }
+}
+
+fn count_vote(councilors: [Councilor]) -> Verdict {
+  if council.has_majority(councilors) { :carried } else { :lost }
 }
 
 // Two meetings that look alike get the same move from the rival, whatever the player is pressing,
