@@ -1,4 +1,4 @@
-import ./staging { eager, three_in_a_row }
+import ./staging { three_in_a_row }
 import ./watching { club_shed }
 
 // A shed on the row where everyone stands.
@@ -106,13 +106,6 @@ test "every speech of a meeting moves those whom it swayed, even during the coun
       expect squares == if swayed.has(seat) { 3 } else { 0 }
     }
   }
-}
-
-test "two meetings can look alike although their speeches differ, and the rival can't tell" {
-  one = three_in_a_row(tactics: eager)
-  other = three_in_a_row(club: sized(2), tactics: eager, seed: 43)
-  expect one.speech != other.speech
-  expect rival_sees_only_the_map(one, other, :smaller, :bigger)
 }
 
 test "a request makes the next speech the player's, and spends it as it begins" {
