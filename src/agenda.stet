@@ -62,8 +62,8 @@ pub fn Stage.open_meeting(
   claim result.councilors.size == @seats and result.rival.tactics == @tactics
   claim result.now == 0 and result.call is none and result.club_shed == club_shed
   claim result.proposal.shed == proposal and result.amendment.shed == Shed { size: 12, cost: 8 }
-  claim result.speeches_left == speeches_left and result.player_speeches.is_empty()
-  claim not result.wants_floor
+  claim result.floor.speeches_left == speeches_left and result.floor.taken_at.is_empty()
+  claim not result.floor.is_requested
 
   // Nobody has a side beforehand, so nobody can be minuted as deserting at the opening.
   claim every crossing in result.crossings { crossing.from is :undecided }

@@ -50,7 +50,7 @@ pub type App {
 
   // However often a committee meets, it allows the player two speeches in all.
   claim @earlier_speeches >= 0
-    and @earlier_speeches + @meeting.player_speeches.size + @meeting.speeches_left == 2
+    and @earlier_speeches + @meeting.floor.taken_at.size + @meeting.floor.speeches_left == 2
 
   // The meeting that's kept for a rematch is one of this committee's, and hasn't begun.
   claim is_opening_for(@opening, @stage, @awards) and @opening.club_shed == @meeting.club_shed
@@ -74,15 +74,15 @@ spec fn is_opening_for(meeting: Meeting, stage: StageNumber, awards: [Award]) ->
     and meeting.rival == Rival(meeting.rival.tactics, meeting.amendment.shed)
     and meeting.now == 0
     and meeting.call is none
-    and meeting.player_speeches.is_empty()
-    and not meeting.wants_floor
+    and meeting.floor.taken_at.is_empty()
+    and not meeting.floor.is_requested
 }
 
 pub fn App.new(seed: Int, named_shed: Shed? = none) -> App {
   claim result.screen is :briefing and result.stage == 0 and result.defeats == 0
   claim result.meeting.now == 0 and result.meeting.call is none
   claim result.defeats_in_committee == 0 and result.meeting.proposal.shed == agenda.first_proposal
-  claim result.meeting.speeches_left == 2 and not result.meeting.wants_floor
+  claim result.meeting.floor.speeches_left == 2 and not result.meeting.floor.is_requested
   claim identical(result.opening, result.meeting)
 
   var rng = random.new(seed), club = Club(seed, named_shed)
@@ -264,10 +264,10 @@ pub fn App.proceed(edit self) {
 
   // A defeat gives no speech back, and no request is carried over.
   claim if @screen is :briefing {
-    @meeting.speeches_left
-        == if old @meeting.verdict == :lost { old @meeting.speeches_left } else { 2 }
-      and @meeting.player_speeches.is_empty()
-      and not @meeting.wants_floor
+    @meeting.floor.speeches_left
+        == if old @meeting.verdict == :lost { old @meeting.floor.speeches_left } else { 2 }
+      and @meeting.floor.taken_at.is_empty()
+      and not @meeting.floor.is_requested
   }
 
   // The club wants one shed for the whole game.
@@ -278,7 +278,7 @@ pub fn App.proceed(edit self) {
     :briefing | :playing | :paused => @screen = :playing
     :verdict => @screen = :minutes
     :minutes if not @is_carried() => {
-      @try_again(next_meeting(@awards, @meeting.club_shed, @meeting.speeches_left, edit @rng))
+      @try_again(next_meeting(@awards, @meeting.club_shed, @meeting.floor.speeches_left, edit @rng))
     }
     :minutes => if StageNumber.of(@stage + 1) is some(next) {
       @go_on_to(next)
@@ -300,7 +300,7 @@ pub fn App.ask_for_rematch(edit self) {
   // The meeting is as it opened in all but the speeches left, and is kept for another rematch.
   claim if is_granted {
     @screen is :briefing
-      and identical(@meeting, (old @opening).with_speeches_left(old @meeting.speeches_left))
+      and identical(@meeting, (old @opening).with_speeches_left(old @meeting.floor.speeches_left))
       and identical(@opening, @meeting)
   }
 
@@ -309,7 +309,7 @@ pub fn App.ask_for_rematch(edit self) {
     @meeting.councilors == old @opening.councilors
       and @meeting.proposal == old @opening.proposal
       and @meeting.amendment == old @opening.amendment
-      and @meeting.speeches_left == old @meeting.speeches_left
+      and @meeting.floor.speeches_left == old @meeting.floor.speeches_left
   }
 
   // The defeat counts just as it does before a new council.
@@ -322,7 +322,7 @@ pub fn App.ask_for_rematch(edit self) {
   claim identical(@rng, old @rng) and identical(@club, old @club)
 
   if @offers_rematch() {
-    @try_again(@opening.with_speeches_left(@meeting.speeches_left))
+    @try_again(@opening.with_speeches_left(@meeting.floor.speeches_left))
   }
 }
 
@@ -331,11 +331,11 @@ fn App.try_again(edit self, take next: Meeting) {
   require @meeting.verdict == :lost
   proved require is_opening_for(next, @stage, @awards)
   proved require next.club_shed == @meeting.club_shed
-  proved require next.speeches_left == @meeting.speeches_left
+  proved require next.floor.speeches_left == @meeting.floor.speeches_left
 
   @defeats += 1
   @defeats_in_committee += 1
-  @earlier_speeches = proof_only(@earlier_speeches + @meeting.player_speeches.size)
+  @earlier_speeches = proof_only(@earlier_speeches + @meeting.floor.taken_at.size)
   @meeting = next
   @opening = @meeting
   @screen = :briefing

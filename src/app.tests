@@ -97,11 +97,11 @@ test "a defeat counts the same before a rematch as before a new council" {
 test "a rematch gives back no speech, so a committee never hears more than two" {
   var app = App(7, club_shed)
   for (left, made) in [(2, 1), (1, 1), (0, 0), (0, 0)] {
-    expect app.meeting.speeches_left == left
+    expect app.meeting.floor.speeches_left == left
     app.proceed()
     app.ask_for_floor()
     while app.screen is :playing { app.tick() }
-    expect app.meeting.player_speeches.size == made
+    expect app.meeting.floor.taken_at.size == made
     app.proceed()
     app.ask_for_rematch()
     expect app.screen is :briefing

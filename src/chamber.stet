@@ -89,8 +89,8 @@ fn stakes(worth: Award, awards: [Award]) -> Text {
 }
 
 fn floor_label(meeting: Meeting) {
-  left = "{meeting.speeches_left.with_noun("speech", "speeches")} left"
-  if meeting.wants_floor {
+  left = "{meeting.floor.speeches_left.with_noun("speech", "speeches")} left"
+  if meeting.floor.is_requested {
     ui.label("You're next to speak · {left}", style: palette.heading)
   } else {
     ui.label("You're not next to speak · {left}")

@@ -246,7 +246,7 @@ test "in the player's speeches too, the arrows are exactly the drifts to come" {
     wander(edit played)
   }
 
-  expect not played.player_speeches.is_empty()
+  expect not played.floor.taken_at.is_empty()
 }
 
 // For each thing that's on this square, the characters by which a player would know it.

@@ -13,6 +13,31 @@ pub const countdown_ticks = 5 * ticks.per_second
 pub const speeches_per_committee = 2
 pub type SpeechCount = Int where 0 <= it <= speeches_per_committee
 
+// The player's right to speak.
+pub data Floor {
+  speeches_left: SpeechCount,
+  is_requested: Bool = false,
+  // When each of the player's speeches began.
+  taken_at: List<Tick> = [],
+}
+
+// The player speaks next if they've asked to, which spends a speech. Otherwise a councilor does.
+fn Floor.next_speech(
+  edit self,
+  now: Tick,
+  councilors: [Councilor],
+  proposal: Shed,
+  club_shed: Shed,
+  edit rng: random.Rng,
+) -> Speech {
+  if not @is_requested { return Speech(now, councilors.size, edit rng) }
+
+  @is_requested = false
+  @speeches_left -= 1
+  @taken_at.push(now)
+  Speech.by_player(now, councilors, proposal, club_shed, edit rng)
+}
+
 // The chair calls the vote if the debate runs out of time.
 pub type Caller = player | chair
 pub data Call { tick: Tick, caller: Caller }
@@ -31,10 +56,7 @@ pub type Meeting {
   pub readonly club_shed: Shed,
   pub readonly rival: Rival,
   pub readonly speech: Speech,
-  pub readonly speeches_left: SpeechCount,
-  pub readonly wants_floor: Bool = false,
-  // When each of the player's speeches began.
-  pub readonly player_speeches: List<Tick> = [],
+  pub readonly floor: Floor,
   pub readonly crossings: List<Crossing>,
   pub readonly call: Call? = none,
   pub readonly verdict: Verdict? = none,
@@ -54,13 +76,13 @@ pub type Meeting {
   claim if @speech.speaker is :player(shed) { shed == @club_shed and @speech.argument is :rally }
 
   // A request for the floor can always be met, in time for the count.
-  claim if @wants_floor {
-    @speeches_left > 0 and @verdict is none and is_in_time(@now, @call)
+  claim if @floor.is_requested {
+    @floor.speeches_left > 0 and @verdict is none and is_in_time(@now, @call)
   }
 
   // Every speech that the player has spent lands, four seconds after it began, by the count. That
   // holds however soon the vote is called.
-  claim every began in @player_speeches { began + 80 <= (@call?.tick else @now) + 100 }
+  claim every began in @floor.taken_at { began + 80 <= (@call?.tick else @now) + 100 }
 
   // The vote is called within a minute, and counted exactly five seconds later.
   claim if @call is some(call) {
@@ -102,8 +124,8 @@ pub fn Meeting.new(
 
   claim result.now == 0 and result.call is none
   claim result.proposal.shed == proposal and result.amendment.shed == amendment
-  claim result.club_shed == club_shed and result.speeches_left == speeches_left
-  claim not result.wants_floor and result.player_speeches.is_empty()
+  claim result.club_shed == club_shed and result.floor.speeches_left == speeches_left
+  claim not result.floor.is_requested and result.floor.taken_at.is_empty()
   claim result.speech.speaker is :councilor(_)
 
   // The rival learns nothing from the seed.
@@ -119,7 +141,7 @@ pub fn Meeting.new(
     club_shed,
     rival: Rival(tactics, amendment),
     speech,
-    speeches_left,
+    floor: Floor { speeches_left },
     crossings,
     rng,
   }
@@ -127,12 +149,12 @@ pub fn Meeting.new(
 
 // The same meeting, for a player who has this many speeches left.
 pub fn Meeting.with_speeches_left(self, speeches_left: SpeechCount) -> Meeting {
-  require not @wants_floor
+  require not @floor.is_requested
 
-  claim result.speeches_left == speeches_left
-  claim identical(self, Meeting { ..result, speeches_left: @speeches_left })
+  claim result.floor == Floor { ..@floor, speeches_left }
+  claim identical(self, Meeting { ..result, floor: @floor })
 
-  Meeting { ..self, speeches_left }
+  Meeting { ..self, floor: Floor { ..@floor, speeches_left } }
 }
 
 // The tick of the count. Until the vote is called, this supposes that it's left to the chair.
@@ -148,26 +170,29 @@ fn has_time_for_next_speech(current: Speech, call: Call?) -> Bool {
 // if that leaves too little time for the speech to land.
 pub fn Meeting.call_vote(edit self) {
   claim @call == (old @call else Call { tick: @now, caller: :player })
-  claim @wants_floor == (old @wants_floor and is_in_time(@now, @call))
-  claim identical(self, Meeting { ..old self, call: @call, wants_floor: @wants_floor })
+  claim @floor.is_requested == (old @floor.is_requested and is_in_time(@now, @call))
+  claim identical(self, Meeting { ..old self, call: @call, floor: @floor })
+  claim @floor == Floor { ..old @floor, is_requested: @floor.is_requested }
 
   if @call is not none { return }
 
   call = Call { tick: @now, caller: :player }
-  if not has_time_for_next_speech(@speech, call) { @wants_floor = false }
+  if not has_time_for_next_speech(@speech, call) { @floor.is_requested = false }
   @call = call
 }
 
 pub fn Meeting.can_ask_for_floor(self) -> Bool {
-  @speeches_left > 0 and not @wants_floor and has_time_for_next_speech(@speech, @call)
+  @floor.speeches_left > 0 and not @floor.is_requested and has_time_for_next_speech(@speech, @call)
 }
 
 // Makes the next speech the player's, if they have one left and it would land by the count.
 pub fn Meeting.ask_for_floor(edit self) {
-  claim @wants_floor == (@speeches_left > 0 and @verdict is none and is_in_time(@now, @call))
-  claim identical(self, Meeting { ..old self, wants_floor: @wants_floor })
+  claim @floor.is_requested
+    == (@floor.speeches_left > 0 and @verdict is none and is_in_time(@now, @call))
+  claim identical(self, Meeting { ..old self, floor: @floor })
+  claim @floor == Floor { ..old @floor, is_requested: @floor.is_requested }
 
-  if @can_ask_for_floor() { @wants_floor = true }
+  if @can_ask_for_floor() { @floor.is_requested = true }
 }
 
 // The time until the count or, if the vote hasn't been called, until the chair calls it.
@@ -233,17 +258,20 @@ pub fn Meeting.tick(edit self, step: Direction?) {
   // The next speech is the player's exactly when they've asked for it. It's spent and recorded as
   // it begins, and sways those who are then nearest. Until then the request waits, even if the
   // chair calls the vote, since that leaves time for it.
-  spec player_rises = old @wants_floor and (old @now + 1) % 110 == 0
-  claim if @speech.began == old @now + 1 { (@speech.speaker is :player(_)) == old @wants_floor }
-  claim if player_rises {
-    @speeches_left == old @speeches_left - 1
-      and @player_speeches == old @player_speeches + [@now]
-      and @speech.sways_the_nearest(@councilors, @proposal.shed)
-  } else {
-    @speeches_left == old @speeches_left and @player_speeches == old @player_speeches
+  spec player_rises = old @floor.is_requested and (old @now + 1) % 110 == 0
+  claim if @speech.began == old @now + 1 {
+    (@speech.speaker is :player(_)) == old @floor.is_requested
   }
 
-  claim @wants_floor == (old @wants_floor and not player_rises)
+  claim if player_rises {
+    @floor.speeches_left == old @floor.speeches_left - 1
+      and @floor.taken_at == old @floor.taken_at + [@now]
+      and @speech.sways_the_nearest(@councilors, @proposal.shed)
+  } else {
+    @floor.speeches_left == old @floor.speeches_left and @floor.taken_at == old @floor.taken_at
+  }
+
+  claim @floor.is_requested == (old @floor.is_requested and not player_rises)
 
   // The player's speech moves only those whom it swayed, and only one step nearer the club's shed.
   claim if old @speech.speaker is :player(_) {
@@ -276,14 +304,7 @@ pub fn Meeting.tick(edit self, step: Direction?) {
 
   @speech.sway(edit @councilors, @now)
   if @speech.is_over(@now) {
-    if @wants_floor {
-      @speech = Speech.by_player(@now, @councilors, @proposal.shed, @club_shed, edit @rng)
-      @player_speeches.push(@now)
-      @speeches_left -= 1
-      @wants_floor = false
-    } else {
-      @speech = Speech(@now, @councilors.size, edit @rng)
-    }
+    @speech = @floor.next_speech(@now, @councilors, @proposal.shed, @club_shed, edit @rng)
   }
 
   @crossings.append(council.canvass(edit @councilors, @proposal.shed, @amendment.shed, @now))

@@ -113,12 +113,12 @@ test "a request makes the next speech the player's, and spends it as it begins" 
   meeting.wait(each(0, 109))
   meeting.ask_for_floor()
   meeting.wait(109 - meeting.now)
-  expect meeting.speech.speaker is :councilor(_) and meeting.speeches_left == 2
+  expect meeting.speech.speaker is :councilor(_) and meeting.floor.speeches_left == 2
 
   meeting.wait(1)
-  expect meeting.speech.speaker == :player(club_shed) and meeting.speeches_left == 1
+  expect meeting.speech.speaker == :player(club_shed) and meeting.floor.speeches_left == 1
   meeting.wait(110)
-  expect meeting.speech.speaker is :councilor(_) and meeting.speeches_left == 1
+  expect meeting.speech.speaker is :councilor(_) and meeting.floor.speeches_left == 1
 }
 
 test "however often the player asks, they make only the speeches that they have left" {
@@ -129,7 +129,7 @@ test "however often the player asks, they make only the speeches that they have 
     meeting.tick(none)
   }
 
-  expect meeting.player_speeches == [110, 220][..left] and meeting.speeches_left == 0
+  expect meeting.floor.taken_at == [110, 220][..left] and meeting.floor.speeches_left == 0
 }
 
 test "a request in the countdown is refused, unless the speech lands by the very tick of the count" {
@@ -140,7 +140,7 @@ test "a request in the countdown is refused, unless the speech lands by the very
   meeting.ask_for_floor()
   meeting.wait(100)
   meeting.ask_for_floor()
-  expect meeting.speeches_left == speeches_left and not meeting.wants_floor
+  expect meeting.floor.speeches_left == speeches_left and not meeting.floor.is_requested
 }
 
 test "a step on the tick when the player rises counts toward who is nearest" {
@@ -164,7 +164,7 @@ test "whenever the vote is called, a speech is spent exactly when it moves someo
 
   due = (call_at / 110 + 1) * 110
   is_in_time = due + 80 <= call_at + 100
-  expect meeting.wants_floor == is_in_time
+  expect meeting.floor.is_requested == is_in_time
 
   var has_landed = false
   while meeting.verdict is none {
@@ -174,5 +174,5 @@ test "whenever the vote is called, a speech is spent exactly when it moves someo
     if has_moved and meeting.speech.speaker is :player(_) { has_landed = true }
   }
 
-  expect has_landed == is_in_time and meeting.speeches_left == if has_landed { 1 } else { 2 }
+  expect has_landed == is_in_time and meeting.floor.speeches_left == if has_landed { 1 } else { 2 }
 }

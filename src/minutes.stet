@@ -49,7 +49,7 @@ pub fn of(meeting: Meeting) -> List<Minute> {
   prove minutes.filter(minute => minute.is_desertion)
     == deserters.map(crossing => desertion_entry(crossing))
 
-  minutes.append(meeting.player_speeches.map(tick => Minute { tick, text: "You speak" }))
+  minutes.append(meeting.floor.taken_at.map(tick => Minute { tick, text: "You speak" }))
   if meeting.call is some(call) {
     text = match call.caller {
       :player => "Vote called"
