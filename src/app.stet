@@ -3,10 +3,11 @@ import random
 import ./agenda { StageNumber }
 import ./club { Club }
 import ./meeting { Meeting, SpeechCount, speeches_per_committee }
-import ./motion
+import ./motion { Motion }
 import ./rival { Rival }
 import ./score { Award }
 import ./sheds { Direction, Shed }
+import ./step_queue { StepQueue }
 
 pub type Screen = briefing | playing | paused | verdict | minutes | finale
 
@@ -22,8 +23,7 @@ pub type App {
   pub readonly meeting: Meeting,
   // That meeting as it opened, for a rematch.
   opening: Meeting,
-  // Keys can arrive faster than the speed limit, so they wait here.
-  queued_steps: List<Direction> = [],
+  steps: StepQueue = StepQueue(),
   // How many speeches the player made in this committee's earlier meetings.
   earlier_speeches: ProofOnly<Int> = proof_only(0),
   club: Club,
@@ -31,13 +31,6 @@ pub type App {
 }
   claim @meeting.councilors.size == agenda.stages[@stage].seats
   claim has_rival_for(@meeting, @stage)
-
-  // At most one step waits along each axis.
-  claim every place in 0..@queued_steps.size {
-    every ahead in 0..place {
-      @queued_steps[ahead].changes_size() != @queued_steps[place].changes_size()
-    }
-  }
 
   // The result is shown as soon as the votes are counted, and never before.
   claim (@meeting.verdict is not none) == (@screen is :verdict | :minutes | :finale)
@@ -101,25 +94,6 @@ pub fn App.worth(self) -> Award {
   Award.of(@meeting, @defeats_in_committee)
 }
 
-// Keeps only the latest step along each axis, so that a held key doesn't build up a backlog.
-pub fn App.steer(edit self, direction: Direction) {
-  claim identical(self, App { ..old self, queued_steps: @queued_steps })
-
-  // The key waits, and no axis that was already waiting loses its place in the line.
-  claim @queued_steps.has(direction) and @queued_steps.size >= old @queued_steps.size
-  claim every place, waiting in old @queued_steps {
-    @queued_steps[place]
-      == if waiting.changes_size() == direction.changes_size() { direction } else { waiting }
-  }
-
-  same_axis = @queued_steps.find_where(queued => queued.changes_size() == direction.changes_size())
-  if same_axis is some(place) {
-    @queued_steps[place] = direction
-  } else {
-    @queued_steps.push(direction)
-  }
-}
-
 // The game may do just these three things to a meeting, so a meeting's own claims hold in the game.
 spec fn after_call(before: Meeting) -> Meeting {
   var after = copy before
@@ -137,6 +111,27 @@ spec fn after_tick(before: Meeting, step: Direction?) -> Meeting {
   var after = copy before
   after.tick(step)
   after
+}
+
+// In the same way, these two bring the claims about the waiting steps into the game.
+spec fn after_adding(before: StepQueue, direction: Direction) -> StepQueue {
+  var after = copy before
+  after.add(direction)
+  after
+}
+
+spec data Turn { step: Direction?, rest: StepQueue }
+
+spec fn next_turn(before: StepQueue, proposal: Motion) -> Turn {
+  var rest = copy before
+  step = rest.next_step(proposal)
+  Turn { step, rest }
+}
+
+pub fn App.steer(edit self, direction: Direction) {
+  claim identical(self, App { ..old self, steps: after_adding(old @steps, direction) })
+
+  @steps.add(direction)
 }
 
 pub fn App.call_vote(edit self) {
@@ -170,24 +165,19 @@ pub fn App.tick(edit self) {
   claim if old @meeting.verdict is none {
     @meeting.now == old @meeting.now + 1
       and motion.obeys_speed_limit(old @meeting.amendment, @meeting.amendment)
-      and motion.follows(old @meeting.proposal, @meeting.proposal, (old @queued_steps).first())
+      and motion.follows(old @meeting.proposal, @meeting.proposal, (old @steps.waiting).first())
   } else {
     identical(@meeting, old @meeting)
   }
 
-  // A step leaves the line for the meeting when its turn comes, and at no other time.
-  claim if old @meeting.proposal.cooldown == 0 and old @queued_steps.size > 0 {
-    @queued_steps == (old @queued_steps)[1..]
-      and identical(@meeting, after_tick(old @meeting, (old @queued_steps)[0]))
-  } else {
-    @queued_steps == old @queued_steps and identical(@meeting, after_tick(old @meeting, none))
-  }
+  // The meeting is given the step whose turn has come, and the rest go on waiting.
+  spec turn = next_turn(old @steps, old @meeting.proposal)
+  claim identical(@steps, turn.rest) and identical(@meeting, after_tick(old @meeting, turn.step))
 
   claim @screen == if @meeting.verdict is none { old @screen } else { Screen.verdict }
 
   was_carried = @is_carried()
-  has_step = @meeting.proposal.can_step() and not @queued_steps.is_empty()
-  @meeting.tick(if has_step { @queued_steps.remove(0) } else { none })
+  @meeting.tick(@steps.next_step(@meeting.proposal))
   if @meeting.verdict is not none { @screen = :verdict }
   if @meeting.verdict == :carried and not was_carried {
     @awards.push(Award.of(@meeting, @defeats_in_committee))
@@ -205,11 +195,11 @@ pub fn App.shows_map(self) -> Bool { @screen is :playing | :paused | :verdict }
 
 // As a pause does, the question drops the steps that are waiting.
 pub fn App.ask_to_quit(edit self) {
-  claim @is_confirming_quit and @queued_steps.is_empty()
-  claim identical(self, App { ..old self, is_confirming_quit: true, queued_steps: @queued_steps })
+  claim @is_confirming_quit and @steps.waiting.is_empty()
+  claim identical(self, App { ..old self, is_confirming_quit: true, steps: @steps })
 
   @is_confirming_quit = true
-  @queued_steps.clear()
+  @steps.clear()
 }
 
 pub fn App.cancel_quit(edit self) {
@@ -273,7 +263,7 @@ pub fn App.proceed(edit self) {
   // The club wants one shed for the whole game.
   claim if old @screen is not :finale { @meeting.club_shed == old @meeting.club_shed }
 
-  @queued_steps.clear()
+  @steps.clear()
   match @screen {
     :briefing | :playing | :paused => @screen = :playing
     :verdict => @screen = :minutes
