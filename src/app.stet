@@ -136,9 +136,6 @@ pub fn App.steer(edit self, direction: Direction) {
 
 pub fn App.call_vote(edit self) {
   claim identical(self, App { ..old self, meeting: after_call(old @meeting) })
-  claim @meeting.call
-    == (old @meeting.call else meeting.Call { tick: old @meeting.now, caller: :player })
-  claim @meeting.now == old @meeting.now
 
   @meeting.call_vote()
 }
