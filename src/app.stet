@@ -18,8 +18,8 @@ pub type App {
   pub readonly stage: StageNumber = 0,
   pub readonly defeats: Size = 0,
   pub readonly defeats_in_committee: Size = 0,
-  // One for each committee that has carried, in order.
-  pub readonly awards: List<Award> = [],
+  // One for each committee before this one, in order.
+  earlier_awards: List<Award> = [],
   pub readonly meeting: Meeting,
   // That meeting as it opened, for a rematch.
   opening: Meeting,
@@ -35,18 +35,15 @@ pub type App {
   // The result is shown as soon as the votes are counted, and never before.
   claim (@meeting.verdict is not none) == (@screen is :verdict | :minutes | :finale)
 
-  // A committee earns its points once, at its winning count, and they're what that was worth.
-  claim @awards.size == @stage + if @meeting.verdict == :carried { 1 } else { 0 }
-  claim if @meeting.verdict == :carried {
-    @awards[@stage] == Award.of(@meeting, @defeats_in_committee)
-  }
+  claim @earlier_awards.size == @stage
 
   // However often a committee meets, it allows the player two speeches in all.
   claim @earlier_speeches >= 0
     and @earlier_speeches + @meeting.floor.taken_at.size + @meeting.floor.speeches_left == 2
 
   // The meeting that's kept for a rematch is one of this committee's, and hasn't begun.
-  claim is_opening_for(@opening, @stage, @awards) and @opening.club_shed == @meeting.club_shed
+  claim is_opening_for(@opening, @stage, @earlier_awards)
+    and @opening.club_shed == @meeting.club_shed
 
   // Only the last committee's vote builds the shed.
   claim if @screen is :finale { @stage == 4 and @meeting.verdict == :carried }
@@ -92,6 +89,17 @@ pub fn App.worth(self) -> Award {
     == score.earned(@meeting.proposal.shed, @meeting.club_shed, @defeats_in_committee)
 
   Award.of(@meeting, @defeats_in_committee)
+}
+
+// One for each committee that has carried, in order.
+pub fn App.awards(self) -> List<Award> {
+  // A committee earns its points once, at its winning count, and they're what that was worth.
+  claim result.size == @stage + if @meeting.verdict == :carried { 1 } else { 0 }
+  claim if @meeting.verdict == :carried {
+    result[@stage] == Award.of(@meeting, @defeats_in_committee)
+  }
+
+  if @is_carried() { @earlier_awards + [@worth()] } else { @earlier_awards }
 }
 
 // The game may do just these three things to a meeting, so a meeting's own claims hold in the game.
@@ -153,9 +161,9 @@ pub fn App.tick(edit self) {
 
   // Only a winning count changes the score, and it adds what the proposal is then worth.
   claim if old @meeting.verdict is none and @meeting.verdict == :carried {
-    @awards == old @awards + [@worth()]
+    @awards() == old @awards() + [@worth()]
   } else {
-    @awards == old @awards
+    @awards() == old @awards()
   }
 
   // The game adds no time and no speed to the meeting's, and holds back no step that's allowed.
@@ -173,12 +181,8 @@ pub fn App.tick(edit self) {
 
   claim @screen == if @meeting.verdict is none { old @screen } else { Screen.verdict }
 
-  was_carried = @is_carried()
   @meeting.tick(@steps.next_step(@meeting.proposal))
   if @meeting.verdict is not none { @screen = :verdict }
-  if @meeting.verdict == :carried and not was_carried {
-    @awards.push(Award.of(@meeting, @defeats_in_committee))
-  }
 }
 
 pub fn App.pause(edit self) {
@@ -234,7 +238,7 @@ pub fn App.proceed(edit self) {
   // Every meeting of a committee opens at the shed that the one before carried.
   claim if @screen is :briefing {
     @meeting.proposal.shed
-      == if @stage == 0 { agenda.first_proposal } else { @awards[@stage - 1].shed }
+      == if @stage == 0 { agenda.first_proposal } else { @awards()[@stage - 1].shed }
   }
 
   // A defeat counts against its own committee alone, and only a new game takes points away.
@@ -247,7 +251,7 @@ pub fn App.proceed(edit self) {
       0
     }
 
-  claim if old @screen is :finale { @awards.is_empty() } else { @awards == old @awards }
+  claim if old @screen is :finale { @awards().is_empty() } else { @awards() == old @awards() }
 
   // A defeat gives no speech back, and no request is carried over.
   claim if @screen is :briefing {
@@ -265,7 +269,9 @@ pub fn App.proceed(edit self) {
     :briefing | :playing | :paused => @screen = :playing
     :verdict => @screen = :minutes
     :minutes if not @is_carried() => {
-      @try_again(next_meeting(@awards, @meeting.club_shed, @meeting.floor.speeches_left, edit @rng))
+      @try_again(
+        next_meeting(@earlier_awards, @meeting.club_shed, @meeting.floor.speeches_left, edit @rng)
+      )
     }
     :minutes => if StageNumber.of(@stage + 1) is some(next) {
       @go_on_to(next)
@@ -305,7 +311,7 @@ pub fn App.ask_for_rematch(edit self) {
   }
 
   // No points are taken from the score, and no council from the seed.
-  claim @stage == old @stage and @awards == old @awards
+  claim @stage == old @stage and @awards() == old @awards()
   claim identical(@rng, old @rng) and identical(@club, old @club)
 
   if @offers_rematch() {
@@ -316,7 +322,7 @@ pub fn App.ask_for_rematch(edit self) {
 // Counts the defeat, and has the same committee hold this meeting next.
 fn App.try_again(edit self, take next: Meeting) {
   require @meeting.verdict == :lost
-  proved require is_opening_for(next, @stage, @awards)
+  proved require is_opening_for(next, @stage, @earlier_awards)
   proved require next.club_shed == @meeting.club_shed
   proved require next.floor.speeches_left == @meeting.floor.speeches_left
 
@@ -329,12 +335,13 @@ fn App.try_again(edit self, take next: Meeting) {
 }
 
 fn App.go_on_to(edit self, stage: StageNumber) {
-  require stage == @awards.size
+  require stage == @awards().size
 
+  @earlier_awards = @awards()
   @stage = stage
   @defeats_in_committee = 0
   @earlier_speeches = proof_only(0)
-  @meeting = next_meeting(@awards, @meeting.club_shed, speeches_per_committee, edit @rng)
+  @meeting = next_meeting(@earlier_awards, @meeting.club_shed, speeches_per_committee, edit @rng)
   @opening = @meeting
   @screen = :briefing
 }

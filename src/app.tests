@@ -110,8 +110,9 @@ test "a rematch gives back no speech, so a committee never hears more than two" 
 
 test "a meeting that opens on the amendment's own shed starts with everyone undecided" {
   var app = App(1)
-  app.awards = [Award { shed: Shed { size: 12, cost: 8 }, club_shed, defeats: 0 }]
-  app.go_on_to(1)
+  app.stage = 1
+  app.earlier_awards = [Award { shed: Shed { size: 12, cost: 8 }, club_shed, defeats: 0 }]
+  app.meeting = next_meeting(app.earlier_awards, app.meeting.club_shed, 2, edit app.rng)
   expect app.meeting.councilors.all(councilor => councilor.side is :undecided)
   expect app.attend(dodges: true)
 }
@@ -195,7 +196,7 @@ test "five wins build the shed, and then the game starts over" {
   expect wins == 5 and app.defeats == defeats
   app.proceed()
   expect app.screen is :briefing and app.stage == 0 and app.defeats == 0
-  expect app.awards.is_empty() and app.defeats_in_committee == 0
+  expect app.awards().is_empty() and app.defeats_in_committee == 0
   expect app.meeting.proposal.shed == Shed { size: 23, cost: 15 }
 }
 

@@ -58,14 +58,14 @@ fn page(edit app: App) {
 
   title(agenda.stages[app.stage])
   match app.screen {
-    :briefing => briefing.show(app.stage, app.meeting.club_shed, app.awards)
-    :paused | :playing | :verdict => chamber.show(app.meeting, app.worth(), app.awards)
+    :briefing => briefing.show(app.stage, app.meeting.club_shed, app.awards())
+    :paused | :playing | :verdict => chamber.show(app.meeting, app.worth(), app.awards())
     :minutes => {
       minute_book.show_all(app.meeting)
-      if app.is_carried() { minute_book.show_points(app.worth(), app.awards) }
+      if app.is_carried() { minute_book.show_points(app.worth(), app.awards()) }
       chamber.status_line(app.meeting)
     }
-    :finale => finale.show(app.meeting.proposal.shed, app.defeats, app.awards)
+    :finale => finale.show(app.meeting.proposal.shed, app.defeats, app.awards())
   }
 
   if app.is_confirming_quit {
