@@ -75,7 +75,11 @@ pub fn App.new(seed: Int, named_shed: Shed? = none) -> App {
   claim result.meeting.floor.speeches_left == 2 and not result.meeting.floor.is_requested
   claim identical(result.opening, result.meeting)
 
-  var rng = random.new(seed), club = Club(seed, named_shed)
+  new_game(Club(seed, named_shed), random.new(seed))
+}
+
+// Only the club and the random numbers carry on from one game to the next, so that each differs.
+fn new_game(take club: Club, take rng: random.Rng) -> App {
   meeting = next_meeting([], club.choose_shed(), speeches_per_committee, edit rng)
   App { meeting, opening: meeting, club, rng }
 }
@@ -268,17 +272,13 @@ pub fn App.proceed(edit self) {
   match @screen {
     :briefing | :playing | :paused => @screen = :playing
     :verdict => @screen = :minutes
-    :minutes if not @is_carried() => {
-      @try_again(
-        next_meeting(@earlier_awards, @meeting.club_shed, @meeting.floor.speeches_left, edit @rng)
+    :minutes if @awards().size == agenda.stages.size => @screen = :finale
+    :minutes => {
+      @go_on_to(
+        next_meeting(@awards(), @meeting.club_shed, @speeches_for_next_meeting(), edit @rng)
       )
     }
-    :minutes => if StageNumber.of(@stage + 1) is some(next) {
-      @go_on_to(next)
-    } else {
-      @screen = :finale
-    }
-    :finale => @start_over()
+    :finale => self = new_game(@club, @rng)
   }
 }
 
@@ -315,44 +315,42 @@ pub fn App.ask_for_rematch(edit self) {
   claim identical(@rng, old @rng) and identical(@club, old @club)
 
   if @offers_rematch() {
-    @try_again(@opening.with_speeches_left(@meeting.floor.speeches_left))
+    @go_on_to(@opening.with_speeches_left(@speeches_for_next_meeting()))
   }
 }
 
-// Counts the defeat, and has the same committee hold this meeting next.
-fn App.try_again(edit self, take next: Meeting) {
-  require @meeting.verdict == :lost
-  proved require is_opening_for(next, @stage, @earlier_awards)
-  proved require next.club_shed == @meeting.club_shed
-  proved require next.floor.speeches_left == @meeting.floor.speeches_left
+fn App.speeches_for_next_meeting(self) -> SpeechCount {
+  if @is_carried() { speeches_per_committee } else { @meeting.floor.speeches_left }
+}
 
-  @defeats += 1
-  @defeats_in_committee += 1
-  @earlier_speeches = proof_only(@earlier_speeches + @meeting.floor.taken_at.size)
+// Records how this meeting ended, and goes to the briefing for the next.
+fn App.go_on_to(edit self, take next: Meeting) {
+  require @meeting.verdict is not none
+  proved require @awards().size < agenda.stages.size
+  proved require is_opening_for(next, @awards().size, @awards())
+  proved require next.club_shed == @meeting.club_shed
+  proved require next.floor.speeches_left == @speeches_for_next_meeting()
+
+  if @is_carried() {
+    @earlier_awards = @awards()
+    @defeats_in_committee = 0
+    @earlier_speeches = proof_only(0)
+  } else {
+    @defeats += 1
+    @defeats_in_committee += 1
+    @earlier_speeches = proof_only(@earlier_speeches + @meeting.floor.taken_at.size)
+  }
+
+  @stage = stage_after(@earlier_awards)
   @meeting = next
   @opening = @meeting
   @screen = :briefing
 }
 
-fn App.go_on_to(edit self, stage: StageNumber) {
-  require stage == @awards().size
+// The first committee that hasn't carried.
+fn stage_after(awards: [Award]) -> StageNumber { awards.size }
 
-  @earlier_awards = @awards()
-  @stage = stage
-  @defeats_in_committee = 0
-  @earlier_speeches = proof_only(0)
-  @meeting = next_meeting(@earlier_awards, @meeting.club_shed, speeches_per_committee, edit @rng)
-  @opening = @meeting
-  @screen = :briefing
-}
-
-// Only the club and the random numbers carry on, so that the next game is a different one.
-fn App.start_over(edit self) {
-  meeting = next_meeting([], @club.choose_shed(), speeches_per_committee, edit @rng)
-  self = App { meeting, opening: meeting, club: @club, rng: @rng }
-}
-
-// Opens a meeting of the first committee that hasn't carried, at the last shed that was.
+// Opens a meeting of that committee, at the last shed that was carried.
 fn next_meeting(
   awards: [Award],
   club_shed: Shed,
@@ -360,5 +358,5 @@ fn next_meeting(
   edit rng: random.Rng,
 ) -> Meeting {
   proposal = awards.last()?.shed else agenda.first_proposal
-  agenda.stages[awards.size].open_meeting(proposal, club_shed, speeches_left, edit rng)
+  agenda.stages[stage_after(awards)].open_meeting(proposal, club_shed, speeches_left, edit rng)
 }
