@@ -1,6 +1,6 @@
 // Which screen is shown, and what each key does.
 import extra/term_ui as ui
-import extra/tui { Key }
+import extra/tui { Key, Style }
 import ./agenda
 import ./app { App }
 import ./briefing
@@ -9,7 +9,7 @@ import ./finale
 import ./minute_book
 import ./palette
 import ./sheds { Direction }
-import ./ticks
+import ./ticks { Tick }
 
 const page_columns = 80
 const page_rows = 24
@@ -54,7 +54,7 @@ pub fn show(edit app: App, terminal_size: (Int, Int)) {
 }
 
 fn page(edit app: App) {
-  if app.is_confirming_quit { confirm_quit(edit app) } else { handle_keys(edit app) }
+  handle_events(edit app)
 
   title(agenda.stages[app.stage])
   match app.screen {
@@ -68,11 +68,8 @@ fn page(edit app: App) {
     :finale => finale.show(app.meeting.proposal.shed, app.defeats, app.awards())
   }
 
-  if app.is_confirming_quit {
-    ui.label(" Quit, and lose this game? y quit · Enter go back", style: palette.heading)
-  } else {
-    ui.label(" {key_help(app)} · q quit", style: palette.muted)
-  }
+  (help, style) = key_help(app)
+  ui.label(help, style: style)
 }
 
 fn title(stage: agenda.Stage) {
@@ -83,18 +80,30 @@ fn title(stage: agenda.Stage) {
   })
 }
 
+// q is read by `show`, since it works even when there's no room for the page.
+fn handle_events(edit app: App) {
+  if app.is_confirming_quit {
+    read_answer_to_question(edit app)
+  } else if app.screen is :playing {
+    read_meeting_keys(edit app)
+    run_clock(edit app)
+  } else {
+    read_keys_to_go_on(edit app)
+  }
+}
+
 // Another q only asks again, since the player may still be holding it down.
-fn confirm_quit(edit app: App) {
+fn read_answer_to_question(edit app: App) {
   if is_pressed(:char('y')) { ui.quit() }
   if is_pressed(:enter) { app.cancel_quit() }
 }
 
-fn handle_keys(edit app: App) {
-  if app.screen is :playing { play(edit app) } else if is_pressed(:enter) { app.proceed() }
+fn read_keys_to_go_on(edit app: App) {
+  if is_pressed(:enter) { app.proceed() }
   if app.offers_rematch() and is_pressed(:char('r')) { app.ask_for_rematch() }
 }
 
-fn play(edit app: App) {
+fn read_meeting_keys(edit app: App) {
   for direction in Direction.all {
     for key in keys_for(direction) {
       if is_pressed(key) { app.steer(direction) }
@@ -104,19 +113,27 @@ fn play(edit app: App) {
   if is_pressed(:char(' ')) { app.call_vote() }
   if is_pressed(:char('f')) { app.ask_for_floor() }
   if is_pressed(:char('p')) { app.pause() }
+}
 
-  // Each tick starts this timer again, under a new name, so it only runs out if the next is late.
-  // That's how a stalled terminal shows, since term_ui holds its timers for up to half a second
-  // while a frame waits to be drawn.
-  if ui.after("held up at {app.meeting.now}", longest_hold_up) {
+fn run_clock(edit app: App) {
+  if is_held_up(app.meeting.now) {
     app.pause()
   } else if ui.every("tick", ticks.length) {
     app.tick()
   }
 }
 
-fn key_help(app: App) -> Text {
-  match app.screen {
+// Each tick starts this timer again, under a new name, so it only runs out if the next is late.
+// That's how a stalled terminal shows, since term_ui holds its timers for up to half a second while
+// a frame waits to be drawn.
+fn is_held_up(now: Tick) -> Bool { ui.after("held up at {now}", longest_hold_up) }
+
+fn key_help(app: App) -> (Text, Style) {
+  if app.is_confirming_quit {
+    return (" Quit, and lose this game? y quit · Enter go back", palette.heading)
+  }
+
+  keys: Text = match app.screen {
     :briefing => "Enter open the meeting"
     :paused => "PAUSED · Enter resume"
     :playing => {
@@ -129,4 +146,6 @@ fn key_help(app: App) -> Text {
     :minutes => "Up and Down scroll · Enter new council · r same council"
     :finale => "Enter play again"
   }
+
+  (" {keys} · q quit", palette.muted)
 }
