@@ -3,6 +3,7 @@ import extra/term_ui as ui
 import extra/tui { Run, Style }
 import ./chart
 import ./council { Councilor, Side }
+import ./legend { Marker }
 import ./meeting { Meeting, countdown_ticks }
 import ./minute_book
 import ./palette
@@ -38,20 +39,20 @@ pub fn show(meeting: Meeting, worth: Award, awards: [Award]) {
 }
 
 fn shed_lines(meeting: Meeting) {
-  shed_line("@@", palette.proposal, meeting.proposal.shed)
-  shed_line("##", palette.amendment, meeting.amendment.shed)
+  shed_line(:proposal, meeting.proposal.shed)
+  shed_line(:amendment, meeting.amendment.shed)
   if meeting.amendment.shed == meeting.rival.aim {
     fuse = "•".repeat(meeting.rival.redraft_ticks_left.ceil_div(ticks.per_second / 2))
     ui.label("   redrafting {fuse}", style: palette.muted)
   } else {
-    shed_line("><", palette.aim, meeting.rival.aim)
+    shed_line(:aim, meeting.rival.aim)
   }
 
-  shed_line("()", palette.club, meeting.club_shed)
+  shed_line(:club, meeting.club_shed)
 }
 
-fn shed_line(symbol: Str, style: Style, shed: Shed) {
-  ui.styled_text([Run { text: symbol, style }, Run { text: " {shed.description()}" }])
+fn shed_line(marker: Marker, shed: Shed) {
+  ui.styled_text([marker.badge(), Run { text: " {shed.description()}" }])
 }
 
 fn tally_heading(councilors: [Councilor]) -> Text {
@@ -71,7 +72,7 @@ fn tally(councilors: [Councilor]) {
   for side in [Side.proposal, :undecided, :amendment] {
     for seat, councilor in councilors {
       if councilor.side == side {
-        benches.push(Run { text: chart.initial(seat, side), style: palette.badge(side) })
+        benches.push(legend.initial(seat, side))
         if benches.size == needed { benches.push(Run { text: "│" }) }
       }
     }

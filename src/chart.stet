@@ -1,6 +1,8 @@
 // Draws the map. Each square is two columns wide, so that what looks nearer is nearer.
+import arrays
 import extra/tui { Frame }
-import ./council { Councilor, Seat, Side }
+import ./council { Councilor }
+import ./legend { Marker, arrow }
 import ./meeting { Meeting }
 import ./palette
 import ./sheds { Direction, Shed }
@@ -15,68 +17,44 @@ pub fn draw(edit frame: Frame, meeting: Meeting) {
   draw_axes(edit frame)
   draw_ground(edit frame, meeting)
 
-  aim = meeting.rival.aim
-  frame.put(column_of(aim), row_of(aim), "><", palette.aim)
+  marked = arrays.map(Marker.all, marker => square_of(marker, meeting))
+  draw_markers(edit frame, marked, meeting.councilors)
+  draw_councilors(edit frame, marked, meeting)
+}
 
-  // Where two things share a square, each has a half. A councilor always keeps the left one.
-  (proposal, amendment) = (meeting.proposal.shed, meeting.amendment.shed)
-  frame.put(column_of(amendment), row_of(amendment), "##", palette.amendment)
-  if proposal == amendment or proposal == aim {
-    frame.put(column_of(proposal) + 1, row_of(proposal), "@", palette.proposal)
-  } else {
-    frame.put(column_of(proposal), row_of(proposal), "@@", palette.proposal)
+// An aim that the amendment has reached isn't marked.
+fn square_of(marker: Marker, meeting: Meeting) -> Shed? {
+  match marker {
+    :proposal => meeting.proposal.shed
+    :amendment => meeting.amendment.shed
+    :aim if meeting.rival.aim == meeting.amendment.shed => none
+    :aim => meeting.rival.aim
+    :club => meeting.club_shed
   }
-
-  draw_club(edit frame, meeting)
-  for seat, drift in meeting.drifts_to_come() { draw_councilor(edit frame, meeting, seat, drift) }
 }
 
-// The club's shed is last in line. It leaves the right half to a motion or the aim, and gets
-// nothing if two of those are there.
-fn draw_club(edit frame: Frame, meeting: Meeting) {
-  shed = meeting.club_shed
-  has_proposal = shed == meeting.proposal.shed
-  has_rival = shed == meeting.amendment.shed or shed == meeting.rival.aim
-  if has_proposal and has_rival { return }
+// `marked` has each marker's square, in the legend's order.
+fn draw_markers(edit frame: Frame, marked: [Shed?], councilors: [Councilor]) {
+  for rank, marker in Marker.all {
+    shed = marked[rank] else continue
+    share = legend.share_of(
+      ahead: marked[..rank].count(square => square == shed),
+      behind: marked[rank + 1..].count(square => square == shed),
+      has_councilor: not council.is_vacant(councilors, shed),
+    )
 
-  symbol = if has_proposal or has_rival { "(" } else { "()" }
-  frame.put(column_of(shed), row_of(shed), symbol, palette.club)
-}
-
-fn draw_councilor(edit frame: Frame, meeting: Meeting, seat: Seat, drift: Direction?) {
-  Councilor { ideal, side } = meeting.councilors[seat]
-  var badge = initial(seat, side)
-  marked = [meeting.proposal.shed, meeting.amendment.shed, meeting.rival.aim, meeting.club_shed]
-  if not marked.has(ideal) {
-    badge.add(if drift is some(direction) { arrow(direction) } else { mark(side) })
+    symbol = marker.symbol[share.from..share.until]
+    frame.put(column_of(shed) + share.from, row_of(shed), symbol, marker.style)
   }
-
-  frame.put(column_of(ideal), row_of(ideal), badge, palette.badge(side))
 }
 
-// A supporter's initial is a capital.
-pub fn initial(seat: Seat, side: Side) -> Text {
-  letter = council.names[seat].first_bytes(1)
-  if side is :proposal { letter } else { letter.lower_ascii() }
-}
-
-table mark(side: Side) -> Str {
-  :proposal  => "+"
-  :amendment => "-"
-  :undecided => "?"
-}
-
-table arrow(direction: Direction) -> Str {
-  :smaller => "←"
-  :bigger  => "→"
-  :cheaper => "↓"
-  :dearer  => "↑"
-}
-
-table texture(side: Side) -> Str {
-  :proposal  => "· "
-  :amendment => "  "
-  :undecided => "= "
+fn draw_councilors(edit frame: Frame, marked: [Shed?], meeting: Meeting) {
+  for seat, drift in meeting.drifts_to_come() {
+    Councilor { ideal, side } = meeting.councilors[seat]
+    is_alone = not marked.has(ideal)
+    badge = if is_alone { legend.councilor(seat, side, drift) } else { legend.initial(seat, side) }
+    frame.put(column_of(ideal), row_of(ideal), badge.text, badge.style)
+  }
 }
 
 fn column_of(shed: Shed) -> Int { map_left + 2 * shed.size }
@@ -100,7 +78,7 @@ pub proof fn arrows_point_the_way(shed: Shed, direction: Direction) {
 fn draw_ground(edit frame: Frame, meeting: Meeting) {
   for shed in sheds.all {
     side = Councilor { ideal: shed }.side_given(meeting.proposal.shed, meeting.amendment.shed)
-    frame.put(column_of(shed), row_of(shed), texture(side), palette.ground(side))
+    frame.put(column_of(shed), row_of(shed), legend.texture(side), palette.ground(side))
   }
 }
 

@@ -37,6 +37,7 @@ test "the rival's aim is marked" {
   var meeting = meeting_with(10, 20)
   meeting.tick(none)
   expect drawn(meeting)[16].contains("C→><@@")
+  expect style_of(frame_of(meeting), "><") == palette.aim
 }
 
 test "the rival's aim stays marked when a councilor or the proposal is on it" {
@@ -147,8 +148,8 @@ test "a speech that the count will cut off puts no arrow on the map" {
 }
 
 // Plays on until the next speaker or the count, and returns the way that each councilor first goes.
-fn foreseen_arrows(meeting: Meeting) -> Map<Seat, Text> {
-  var later = copy meeting, arrows = Map<Seat, Text>()
+fn foreseen_arrows(meeting: Meeting) -> Map<council.Seat, Text> {
+  var later = copy meeting, arrows = Map<council.Seat, Text>()
   while later.verdict is none and later.speech.began == meeting.speech.began {
     later.tick(none)
     for seat, councilor in meeting.councilors {
@@ -167,7 +168,7 @@ fn foreseen_arrows(meeting: Meeting) -> Map<Seat, Text> {
 }
 
 // What README.md's legend puts on a square.
-fn legend_for(shed: Shed, meeting: Meeting, arrows: Map<Seat, Text>) -> Text {
+fn legend_for(shed: Shed, meeting: Meeting, arrows: Map<council.Seat, Text>) -> Text {
   (proposal, amendment) = (meeting.proposal.shed, meeting.amendment.shed)
   if meeting.councilors.find_where(councilor => councilor.ideal == shed) is some(seat) {
     side = meeting.councilors[seat].side
@@ -304,4 +305,11 @@ test "the ground and each councilor wear the color of their side" {
   expect style_of(frame, "A+") == palette.badge(:proposal)
   expect style_of(frame, "b?") == palette.badge(:undecided)
   expect style_of(frame, "c→") == palette.badge(:amendment)
+}
+
+test "each marker wears its own color, in a whole square or in half of one" {
+  (proposal, amendment, club) = each((2, 6, 1), (2, 6, 2), (2, 6, 6), (2, 2, 1), (0, 4, 8))
+  frame = frame_of(meeting_with(proposal, amendment, cheapest(club)))
+  expect style_of(frame, "@") == palette.proposal and style_of(frame, "#") == palette.amendment
+  expect (style_of(frame, "(") else style_of(frame, ")")) == palette.club
 }
