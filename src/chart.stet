@@ -1,5 +1,4 @@
 // Draws the map. Each square is two columns wide, so that what looks nearer is nearer.
-import arrays
 import extra/tui { Frame }
 import ./council { Councilor }
 import ./legend { Marker, arrow }
@@ -17,7 +16,7 @@ pub fn draw(edit frame: Frame, meeting: Meeting) {
   draw_axes(edit frame)
   draw_ground(edit frame, meeting)
 
-  marked = arrays.map(Marker.all, marker => square_of(marker, meeting))
+  marked = Marker.all.map(marker => square_of(marker, meeting))
   draw_markers(edit frame, marked, meeting.councilors)
   draw_councilors(edit frame, marked, meeting)
 }
